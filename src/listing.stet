@@ -1,0 +1,106 @@
+// Reads the lines of a crossing list, without asking how they connect.
+
+// `ends` names the strands counterclockwise. The top rope has the ends `top` and `top + 2`.
+pub data Entry { line: Int, name: Text, ends: List<Text>, top: Int }
+  where ends.size == 4 and 0 <= top <= 1
+
+pub data PlainRing { line: Int, strand: Text }
+
+pub data Listing {
+  title: Text? = none,
+  entries: List<Entry> = [],
+  plain_rings: List<PlainRing> = [],
+}
+
+pub type Mistake =
+  | unprintable
+  | bad_name(Text)
+  | second_title
+  | ring_needs_one_name
+  | not_four_ends(Int)
+  | no_top
+  | two_tops
+  | repeated_crossing(Text)
+  | loose_end(Text)
+  | overused_strand(Text)
+
+pub data BadLine { line: Int, mistake: Mistake }
+
+pub fn BadLine.message(self) -> Text {
+  reason: Text = match @mistake {
+    :unprintable => "this has a character that can't be printed"
+    :bad_name(name) => "'{name}' isn't a name, which is one word with no * or : in it"
+    :second_title => "the list already has a title"
+    :ring_needs_one_name => "a plain ring has one name, as in 'ring: a'"
+    :not_four_ends(count) => "a crossing has 4 strand ends, but this has {count}"
+    :no_top => "put a * after an end of the strand on top, as in 'a b* c d*'"
+    :two_tops => "only one strand can be on top, so starred ends must be opposite each other"
+    :repeated_crossing(name) => "there's already a crossing named '{name}'"
+    :loose_end(strand) => "strand '{strand}' has only one end in the list, and needs two"
+    :overused_strand(strand) => "strand '{strand}' already has both of its ends"
+  }
+
+  "line {@line}: {reason}"
+}
+
+pub fn parse(text: Str) -> Listing {
+  var listing = Listing {}, names = Set<Text>()
+  for index, line in text.trim_prefix("\u{feff}").lines() {
+    content = line.trim()
+    if content.is_empty() or content.starts_with("#") { continue }
+    listing.add_line(index + 1, content, edit names) catch mistake {
+      fail BadLine { line: index + 1, mistake }
+    }
+  }
+
+  listing
+}
+
+fn Listing.add_line(edit self, line: Int, content: Str, edit crossing_names: Set<Text>) {
+  if content.chars.any(c => is_unprintable(c)) { fail Mistake.unprintable }
+  (head, some(rest)) = content.cut(':') else {
+    // No name in a list can begin with #, since that line would be a comment.
+    @entries.push(parse_entry(line, "#{@entries.size + 1}", content))
+    return
+  }
+
+  name = parse_name(head.trim())
+  if name == "title" {
+    if @title is not none { fail Mistake.second_title }
+    @title = rest.trim()
+  } else if name == "ring" {
+    [strand] = rest.words().list() else fail Mistake.ring_needs_one_name
+    @plain_rings.push(PlainRing { line, strand: parse_name(strand) })
+  } else {
+    if crossing_names.has(name) { fail Mistake.repeated_crossing(name) }
+    crossing_names.add(name)
+    @entries.push(parse_entry(line, name, rest))
+  }
+}
+
+fn parse_entry(line: Int, name: Str, text: Str) -> Entry {
+  words = text.words().list()
+  if words.size != 4 { fail Mistake.not_four_ends(words.size) }
+  ends = words.map(word => parse_name(word.trim_suffix("*")))
+  starred = words.map(word => word.ends_with("*"))
+  top = match (starred[0] or starred[2], starred[1] or starred[3]) {
+    (true, false) => 0
+    (false, true) => 1
+    (false, false) => fail Mistake.no_top
+    (true, true) => fail Mistake.two_tops
+  }
+
+  Entry { line, name, ends, top }
+}
+
+const not_in_names = ascii_set("*: \t")
+
+fn parse_name(word: Str) -> Text {
+  if word.is_empty() or word.find_in(not_in_names) is not none { fail Mistake.bad_name(word) }
+  word
+}
+
+// Names and titles end up in XML, which can't hold control characters, U+FFFE or U+FFFF.
+fn is_unprintable(c: Char) -> Bool {
+  (c.is_unsafe_to_print() and c != '\t') or Int(c) is 0xfffe | 0xffff
+}

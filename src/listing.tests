@@ -1,0 +1,37 @@
+test "reads a title, crossings and plain rings, and skips comments" {
+  expect parse("\u{feff}# A note\r\ntitle: 3_1 # 4_1: a sum\n\n A : a b* c d*\ne*\tf g h\nring: z")
+    == Listing {
+      title: "3_1 # 4_1: a sum",
+      entries: [
+        Entry { line: 4, name: "A", ends: ["a", "b", "c", "d"], top: 1 },
+        Entry { line: 5, name: "#2", ends: ["e", "f", "g", "h"], top: 0 },
+      ],
+      plain_rings: [PlainRing { line: 6, strand: "z" }],
+    }
+}
+
+test "a star on either end puts that strand on top" {
+  expect parse(each("a* b c d", "a b c* d", "a* b c* d")).entries[0].top == 0
+  expect parse(each("a b* c d", "a b c d*", "a b* c d*")).entries[0].top == 1
+}
+
+test "names the line and the mistake" {
+  expect parse("\na b* c") fails BadLine { line: 2, mistake: :not_four_ends(3) }
+  expect parse("a b* c d e") fails BadLine { line: 1, mistake: :not_four_ends(5) }
+  expect parse("a b c d") fails BadLine { line: 1, mistake: :no_top }
+  expect parse("a* b* c d") fails BadLine { line: 1, mistake: :two_tops }
+  expect parse("a *b c d") fails BadLine { line: 1, mistake: :bad_name("*b") }
+  expect parse("a * c d") fails BadLine { line: 1, mistake: :bad_name("") }
+  expect parse("A B: a b* c d") fails BadLine { line: 1, mistake: :bad_name("A B") }
+  expect parse("ring: a b") fails BadLine { line: 1, mistake: :ring_needs_one_name }
+  expect parse("title: a\ntitle: b") fails BadLine { line: 2, mistake: :second_title }
+  expect parse(each("title: a\u{1}", "ring: \u{ffff}")) fails BadLine {
+    line: 1,
+    mistake: :unprintable,
+  }
+
+  expect parse("A: a b* c d\nA: a b* c d") fails BadLine {
+    line: 2,
+    mistake: :repeated_crossing("A"),
+  }
+}
