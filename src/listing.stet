@@ -23,6 +23,7 @@ pub type Mistake =
   | repeated_crossing(Text)
   | loose_end(Text)
   | overused_strand(Text)
+  | ring_name_taken(Text)
 
 pub data BadLine { line: Int, mistake: Mistake }
 
@@ -38,6 +39,7 @@ pub fn BadLine.message(self) -> Text {
     :repeated_crossing(name) => "there's already a crossing named '{name}'"
     :loose_end(strand) => "strand '{strand}' has only one end in the list, and needs two"
     :overused_strand(strand) => "strand '{strand}' already has both of its ends"
+    :ring_name_taken(strand) => "a plain ring needs a name of its own, but '{strand}' is in use"
   }
 
   "line {@line}: {reason}"

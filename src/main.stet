@@ -3,6 +3,7 @@ import cli
 import io
 import system
 import ./listing
+import ./tracing
 
 // Draws a knot or link from a list of its crossings.
 data Options {
@@ -14,7 +15,9 @@ Options is cli.Cli { file as "FILE" }
 fn run(options: Options) {
   input = io.reader_or_stdin(options.file?.path()).read_all()
   text = input.utf8() else fail NotText {}
-  Console.print(listing.parse(text).entries.size.with_noun("crossing", "crossings"))
+  Console.print(
+    tracing.trace_rings(listing.parse(text)).crossings.size.with_noun("crossing", "crossings")
+  )
 }
 
 type NotText {}

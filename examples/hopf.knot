@@ -1,0 +1,3 @@
+title: Hopf link
+A: a c* b d*
+B: c a* d b*

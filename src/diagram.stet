@@ -1,0 +1,31 @@
+// A knot or link as rings and crossings, with no geometry.
+//
+// Each crossing records how far along its two rings it lies. Nothing else refers to it, so taking
+// it out of the list joins up the strands on either side.
+
+// `strands` names the stretches between the ring's crossings in the list as given, in the order
+// that the ring runs through them. A ring with no crossings has one.
+pub data Ring { strands: List<Text> }
+
+// One trip through a crossing, which the ring leaves by its strand number `position`.
+pub data Pass { ring: Size, position: Size }
+
+// A crossing is right-handed if the lower rope runs from right to left, as seen along the upper.
+pub table Hand | sign: Int {
+  right        | 1
+  left         | -1
+}
+
+pub data Crossing { name: Text, over: Pass, under: Pass, hand: Hand }
+pub data Diagram { rings: List<Ring>, crossings: List<Crossing> }
+
+// Gauss's linking number of two rings: half the sum of the signs of the crossings between them.
+pub fn Diagram.linking_number(self, a: Int, b: Int) -> Int {
+  @crossings.sum(crossing => crossing.sign_between(a, b)) / 2
+}
+
+// The crossing's sign if it's between the two different rings `a` and `b`, and otherwise 0.
+pub fn Crossing.sign_between(self, a: Int, b: Int) -> Int {
+  is_between = (@over.ring == a and @under.ring == b) or (@over.ring == b and @under.ring == a)
+  if a != b and is_between { @hand.sign } else { 0 }
+}
