@@ -3,6 +3,7 @@ import cli
 import io
 import system
 import ./listing
+import ./shadow
 import ./tracing
 
 // Draws a knot or link from a list of its crossings.
@@ -15,11 +16,13 @@ Options is cli.Cli { file as "FILE" }
 fn run(options: Options) {
   input = io.reader_or_stdin(options.file?.path()).read_all()
   text = input.utf8() else fail NotText {}
-  Console.print(
-    tracing.trace_rings(listing.parse(text)).crossings.size.with_noun("crossing", "crossings")
-  )
+  given = tracing.trace_rings(listing.parse(text))
+  if given.rings.is_empty() { fail EmptyList {} }
+  shadow.refuse_unless_flat(given)
+  Console.print(given.crossings.size.with_noun("crossing", "crossings"))
 }
 
+type EmptyList {}
 type NotText {}
 
 fn report(exit_code: u8, message: Str) -> u8 {
@@ -32,6 +35,8 @@ fn main() -> u8 {
     return match failure {
       NotText(_) => report(1, "the list isn't UTF-8 text")
       listing.BadLine(bad) => report(1, bad.message())
+      EmptyList(_) => report(1, "the list has no crossings or rings")
+      shadow.NotFlat(refusal) => report(1, refusal.message())
       io.Error(e) => report(2, "{e}")
     }
   }

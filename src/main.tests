@@ -29,3 +29,15 @@ test "says why it can't read a list" with scenarios {
     expect run_command("missing") == refusal(2, "\"missing\": no such file or folder")
   })
 }
+
+test "refuses a list that's empty, or can't lie flat" with scenarios {
+  with_tool(() => {
+    expect run_command("", input: "title: Nothing")
+      == refusal(1, "the list has no crossings or rings")
+    expect run_command("", input: "A: a b* a b") == refusal(
+      1,
+      "this list can't lie flat as given: the strands connected to crossing A make 1 region, "
+        + "where a flat picture has 3. Check that each crossing's ends are in counterclockwise order",
+    )
+  })
+}

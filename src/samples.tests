@@ -1,4 +1,6 @@
 // Crossing lists for the other tests to share.
+import random
+import vectors { Vec2, vec2 }
 import ./diagram { Diagram }
 import ./listing
 import ./tracing
@@ -11,3 +13,91 @@ pub const whitehead: Str = embed "../examples/whitehead.knot"
 pub const borromean: Str = embed "../examples/borromean.knot"
 
 pub fn diagram_of(text: Str) -> Diagram { tracing.trace_rings(listing.parse(text)) }
+
+// Every way to join up the ends of `count` crossings, flat or not. Each gives every end's partner.
+pub fn all_pairings(count: Int) -> List<List<Int>> { completions(List.filled(4 * count, -1)) }
+
+fn completions(partners: [Int]) -> List<List<Int>> {
+  first = partners.find(-1) else return [copy partners]
+  var found = List<List<Int>>()
+  for second in first + 1..partners.size {
+    if partners[second] != -1 { continue }
+    var joined = copy partners
+    joined[first] = second
+    joined[second] = first
+    found.append(completions(joined))
+  }
+
+  found
+}
+
+pub fn pairing_text(partners: [Int]) -> Text {
+  var text = ""
+  for end, partner in partners {
+    text += "s{min(end, partner)}{if end % 4 == 3 { "*\n" } else { " " }}"
+  }
+
+  text
+}
+
+pub type RingCount = Int where 1 <= it <= 3
+pub type CornerCount = Int where 3 <= it <= 7
+
+// Random polygons dropped on the page. Their list lies flat, since it's read from a real picture.
+pub data Scribble { seed: u32, rings: RingCount, corners: CornerCount }
+
+data Side { ring: Int, from: Vec2<F64>, to: Vec2<F64> }
+
+// A polygon enters the crossing's end number `slot` after going `distance` sides along.
+data Meeting { ring: Int, distance: F64, crossing: Int, slot: Int }
+
+pub fn Scribble.text(self) -> Text {
+  var rng = random.new(@seed), sides = List<Side>(), text = ""
+  for ring in 0..@rings {
+    corners = List.filled_by(@corners, _ => vec2(rng.float() + 0.3 * F64(ring), rng.float()))
+    for i, from in corners {
+      sides.push(Side { ring, from, to: corners[(i + 1) % corners.size] })
+    }
+  }
+
+  meetings = meetings_of(sides).sorted_by(meeting => meeting.distance)
+  var lines = List.filled(meetings.size / 2, List<Text>.filled(4, ""))
+  for ring in 0..@rings {
+    along = meetings.filter(meeting => meeting.ring == ring)
+    if along.is_empty() { text += "ring: r{ring}\n" }
+    for i, meeting in along {
+      lines[meeting.crossing][meeting.slot] = "r{ring}.{i}"
+      lines[meeting.crossing][(meeting.slot + 2) % 4] = "r{ring}.{(i + 1) % along.size}"
+    }
+  }
+
+  rng.shuffle(edit lines)
+  for ends in lines {
+    (first, top) = (rng.below(4), rng.below(4))
+    for i in 0..4 {
+      text += "{ends[(first + i) % 4]}{if i == top { "* " } else { " " }}"
+    }
+
+    text += "\n"
+  }
+
+  text
+}
+
+fn meetings_of(sides: [Side]) -> List<Meeting> {
+  var meetings = List<Meeting>()
+  for i, a in sides {
+    for j, b in sides[..i] {
+      if a.from == b.to or a.to == b.from { continue }
+      (along_a, along_b, apart) = (a.to - a.from, b.to - b.from, b.from - a.from)
+      turn = along_a.cross(along_b)
+      (s, t) = (apart.cross(along_b) / turn, apart.cross(along_a) / turn)
+      if not (0.0 < s < 1.0 and 0.0 < t < 1.0) { continue }
+      (crossing, slot) = (meetings.size / 2, if turn > 0.0 { 1 } else { 3 })
+      meetings.push(Meeting { ring: a.ring, distance: F64(i) + s, crossing, slot: 0 })
+      meetings.push(Meeting { ring: b.ring, distance: F64(j) + t, crossing, slot })
+    }
+  }
+
+  meetings
+}
