@@ -4,6 +4,7 @@ import io
 import system
 import ./listing
 import ./shadow
+import ./simplify
 import ./tracing
 
 // Draws a knot or link from a list of its crossings.
@@ -19,7 +20,9 @@ fn run(options: Options) {
   given = tracing.trace_rings(listing.parse(text))
   if given.rings.is_empty() { fail EmptyList {} }
   shadow.refuse_unless_flat(given)
-  Console.print(given.crossings.size.with_noun("crossing", "crossings"))
+  for stage in simplify.stages(given) {
+    Console.print(stage.diagram.crossings.size.with_noun("crossing", "crossings"))
+  }
 }
 
 type EmptyList {}
