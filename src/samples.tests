@@ -101,3 +101,33 @@ fn meetings_of(sides: [Side]) -> List<Meeting> {
 
   meetings
 }
+
+// A braid with its ends joined up. In `word`, n crosses ropes n and n + 1, and -n is its opposite.
+pub fn closed_braid(word: [Int]) -> Text {
+  var totals = Map<Int, Int>(), passed = Map<Int, Int>(), text = ""
+  for letter in word {
+    for column in [letter.abs(), letter.abs() + 1] { totals.increment(column) }
+  }
+
+  for letter in word {
+    var names = List<Text>()
+    for column in [letter.abs(), letter.abs() + 1] {
+      edit count = passed.get_or_insert(column, 0)
+      names.push("{column}.{count}")
+      count = (count + 1) % (totals.get(column) else panic("it was counted"))
+      names.push("{column}.{count}")
+    }
+
+    names[if letter > 0 { 0 } else { 2 }] += "*"
+    text += "{names[0]} {names[2]} {names[3]} {names[1]}\n"
+  }
+
+  text
+}
+
+// Loops within loops, the deepest nesting that `depth` crossings can have.
+pub fn spiral(depth: Int) -> Text { closed_braid(List.filled_by(depth, i => i + 1)) }
+
+pub fn torus(ropes: Int, turns: Int) -> Text {
+  closed_braid(List.filled_by((ropes - 1) * turns, i => i % (ropes - 1) + 1))
+}
