@@ -1,5 +1,6 @@
 // Positions a piece's crossings and strands, by filling its regions with a mesh and relaxing that.
-import ./mesh { Point, Triangle }
+import ./geometry { Point }
+import ./mesh { Triangle }
 import ./shadow { Piece }
 
 // A line for each of a piece's strands, from the crossing that it leaves to the one that it enters.

@@ -4,9 +4,8 @@
 // floats couldn't tell them apart. So this merges all the inner nodes away, and brings them back a
 // batch at a time. After each batch it lowers a strain that's infinite for a flattened triangle.
 import math { pi, tau }
-import vectors { Vec2, vec2 }
-
-pub type Point = Vec2<F64>
+import vectors { vec2 }
+import ./geometry { Point }
 
 // `corners` are nodes in counterclockwise order, and `room` is the area that it should get.
 pub data Triangle { corners: [Int; 3], room: F64 }
@@ -57,7 +56,7 @@ fn Mesh.new(node_count: Size, triangles: [Triangle], rim: [Int]) -> Mesh {
   var positions = List.filled(node_count, Point.zero())
   for i, node in rim {
     angle = -tau * F64(i) / F64(rim.size)
-    positions[node] = vec2(angle.cos(), angle.sin()).scale((room / pi).sqrt())
+    positions[node] = geometry.direction(angle).scale((room / pi).sqrt())
   }
 
   Mesh { triangles: copy triangles, stars, positions }
