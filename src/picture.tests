@@ -1,0 +1,51 @@
+import ./samples { Scribble, diagram_of }
+import ./shadow
+import ./simplify { Stage }
+
+fn poses_of(diagram: Diagram) -> List<Pose> { poses.of_stages([Stage { diagram }])[0] }
+
+// `draw` fails unless the picture passes its inspection.
+fn expect_drawn(diagram: Diagram) {
+  picture = draw(diagram, poses_of(diagram))
+  size = picture.course.size
+  for rope in picture.ropes {
+    for arc in rope.arcs {
+      expect arc.all(
+        p => rope_width < p.x < size.x - rope_width and rope_width < -p.y < size.y - rope_width
+      )
+    }
+  }
+}
+
+test "draws every flat list of one or two crossings" {
+  for partners in samples.all_pairings(each(1, 2)) {
+    diagram = diagram_of(samples.pairing_text(partners))
+    shadow.refuse_unless_flat(diagram) catch _ { continue }
+    expect_drawn(diagram)
+  }
+}
+
+test "draws scribbles" {
+  set_time_limit(120s)
+  seed = each(0..24)
+  expect_drawn(
+    diagram_of(Scribble { seed: u32(seed), rings: 1 + seed % 3, corners: 3 + seed % 5 }.text())
+  )
+}
+
+test "draws separate pieces and plain rings side by side" {
+  expect_drawn(diagram_of("{samples.borromean}x x* y y\nring: p\nring: q\nring: r"))
+}
+
+test "draws deep nests" {
+  expect_drawn(diagram_of(each(samples.spiral(12), samples.torus(8, 3))))
+}
+
+test "enlarges a picture whose ropes would touch, and fails if that doesn't help" {
+  trefoil = diagram_of(samples.trefoil)
+  pose = poses_of(trefoil)[0]
+  small = Pose { ..pose, lines: pose.lines.map(line => line.map(point => point.scale(0.1))) }
+  expect draw(trefoil, [small]).ropes[0].arcs.size == 3
+  mirrored = Pose { ..pose, lines: pose.lines.map(line => line.map(p => vec2(p.x, -p.y))) }
+  expect draw(trefoil, [mirrored]) fails TooCrowded {}
+}
