@@ -3,28 +3,36 @@ import cli
 import io
 import system
 import ./listing
+import ./picture
 import ./shadow
+import ./sheet
 import ./simplify
 import ./tracing
 
 // Draws a knot or link from a list of its crossings.
 data Options {
   file: cli.FileOrDash?,  // the crossing list (default: standard input)
+  out: cli.FileOrDash?,   // where to save the SVG (default: standard output)
 }
 
-Options is cli.Cli { file as "FILE" }
+Options is cli.Cli { file as "FILE", out as "-o --out" }
 
 fn run(options: Options) {
+  if options.file?.path() is some(source) and options.out?.path() is some(target) {
+    if io.is_same_file(source, target) { fail WouldOverwriteList {} }
+  }
+
   input = io.reader_or_stdin(options.file?.path()).read_all()
   text = input.utf8() else fail NotText {}
-  given = tracing.trace_rings(listing.parse(text))
+  list = listing.parse(text)
+  given = tracing.trace_rings(list)
   if given.rings.is_empty() { fail EmptyList {} }
   shadow.refuse_unless_flat(given)
-  for stage in simplify.stages(given) {
-    Console.print(stage.diagram.crossings.size.with_noun("crossing", "crossings"))
-  }
+  svg = sheet.render(list.title, simplify.Stage { diagram: given })
+  io.save_or_print(options.out?.path(), add => add(svg))
 }
 
+type WouldOverwriteList {}
 type EmptyList {}
 type NotText {}
 
@@ -41,6 +49,8 @@ fn main() -> u8 {
       EmptyList(_) => report(1, "the list has no crossings or rings")
       shadow.NotFlat(refusal) => report(1, refusal.message())
       io.Error(e) => report(2, "{e}")
+      WouldOverwriteList(_) => report(2, "--out names the list itself")
+      picture.TooCrowded(_) => report(3, "the list is sound, but no clear picture of it was found")
     }
   }
 

@@ -1,5 +1,5 @@
 // These tests run the real main on a simulated machine.
-import server/scenarios { CommandResult, run_command, write_file }
+import server/scenarios { CommandResult, read_file, run_command, write_file }
 
 const hopf = "title: Hopf link\nA: a c* b d*\nB: c a* d b*\n"
 
@@ -39,5 +39,16 @@ test "refuses a list that's empty, or can't lie flat" with scenarios {
       "this list can't lie flat as given: the strands connected to crossing A make 1 region, "
         + "where a flat picture has 3. Check that each crossing's ends are in counterclockwise order",
     )
+  })
+}
+
+test "saves with --out, but not over the list, and not if the list is refused" with scenarios {
+  with_tool(() => {
+    svg = run_command("hopf").stdout
+    expect run_command("hopf -o hopf.svg") == CommandResult {}
+    expect run_command("--out hopf.svg", input: "a b* a b").exit_code == 1
+    expect read_file("hopf.svg") == svg
+    expect run_command("hopf -o ./hopf") == refusal(2, "--out names the list itself")
+    expect read_file("hopf") == hopf
   })
 }

@@ -78,6 +78,7 @@ fn nesting_depths(piece: Piece) -> List<Int> {
   network = graph.Network.undirected(piece.regions.size, borders) else panic("regions are in range")
   var depths = List.filled(piece.regions.size, 0), start = 0
   for _ in 0..3 {
+    // allow(slow-guard): it checks the one start.
     paths = network.shortest_paths([start], List.filled(borders.size, u32(1)))
     distances = List.filled_by(depths.size, to => paths.cost(to) else panic("a piece is connected"))
     for number, distance in distances { depths[number] = max(depths[number], distance) }

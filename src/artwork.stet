@@ -1,0 +1,54 @@
+// Writes one picture as SVG.
+import markup
+import ./geometry { Point }
+import ./inspection { Rope, rope_width }
+import ./picture { Picture }
+
+// A rope is stroked three times, ever narrower and lighter, so that it looks round.
+data Colors { edge: Text, body: Text, shine: Text }
+
+const first_hues = [6, 208, 42, 148, 278, 182, 328, 84]
+
+fn colors_of(ring: Int) -> Colors {
+  hue = (first_hues[ring % first_hues.size] + 17 * (ring / first_hues.size)) % 360
+  Colors { edge: hex_color(hue, 0.26), body: hex_color(hue, 0.52), shine: hex_color(hue, 0.68) }
+}
+
+// Converts from HSL, which some SVG editors can't read.
+fn hex_color(hue: Int, lightness: F64) -> Text {
+  saturation = 0.68
+  channels = [0.0, 8.0, 4.0].map(offset => {
+    sector = (offset + F64(hue) / 30.0) % 12.0
+    swing = min(sector - 3.0, 9.0 - sector).clamp(-1.0, 1.0)
+    level = lightness - saturation * min(lightness, 1.0 - lightness) * swing
+    (256.0 * level).to_int_clamped(0, 255).hex(2)
+  })
+
+  "#{channels.join("")}"
+}
+
+// The picture's top left corner is at the origin.
+pub fn render(drawn: Picture) -> Html {
+  ropes = List.filled_by(drawn.ropes.size, ring => rope_markup(ring, drawn.ropes[ring]))
+  "{ropes}"
+}
+
+fn rope_markup(ring: Int, rope: Rope) -> Html {
+  colors = colors_of(ring)
+  path = rope.arcs.map(arc => path_data(arc)).join(" ")
+  """
+    <g class="rope" fill="none" stroke-linecap="round" stroke-linejoin="round">
+    <path stroke="{colors.edge}" stroke-width="{number(rope_width)}" d="{path}"/>
+    <path stroke="{colors.body}" stroke-width="{number(rope_width - 3.0)}" d="{path}"/>
+    <path stroke="{colors.shine}" stroke-width="3" d="{path}"/>
+    </g>
+
+    """
+}
+
+fn path_data(points: [Point]) -> Text { "M{points.map(point => coordinates(point)).join(" ")}" }
+
+// A picture's y points up and SVG's points down. Without this flip, every knot would be mirrored.
+fn coordinates(point: Point) -> Text { "{number(point.x)},{number(-point.y)}" }
+
+pub fn number(value: F64) -> Text { "{(value * 100.0).round() / 100.0}" }

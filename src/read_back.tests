@@ -1,0 +1,102 @@
+// Compares a finished SVG with the text of a list. It shares no code with the program, so it also
+// covers the reading of the list and the writing of the file.
+import vectors { Vec2, vec2 }
+
+// Ends are numbered four to a crossing, counterclockwise as the viewer sees them.
+data End { strand: Text, is_on_top: Bool }
+
+pub fn matches(svg: Str, list: Str) -> Bool {
+  shape(ends_in_picture(svg)) == shape(ends_in_list(list))
+}
+
+fn ends_in_list(list: Str) -> List<End> {
+  var ends = List<End>()
+  for line in list.lines() {
+    if ["#", "title:", "ring:"].any(start => line.starts_with(start)) { continue }
+    for word in (line.cut(':').1 else line).words() {
+      ends.push(End { strand: word.trim_suffix("*"), is_on_top: word.ends_with("*") })
+    }
+  }
+
+  List.filled_by(ends.size, i => End {
+    ..ends[i],
+    is_on_top: ends[i].is_on_top or ends[i ^ 2].is_on_top,
+  })
+}
+
+data Dot { ring: Int, place: Vec2<F64>, next: Vec2<F64>, ends_arc: Bool }
+
+fn dots_in(svg: Str) -> List<Dot> {
+  var dots = List<Dot>()
+  for ring, rope in svg.split_text("class=\"rope\"").list()[1..] {
+    path = (rope.cut_text(" d=\"M").1 else panic("a rope has a path")).cut('"').0
+    arcs = path.split('M').map(arc => arc.words().map(pair => point_of(pair)))
+    for number, arc in arcs {
+      for i, place in arc {
+        next = arc.get(i + 1) else arcs[(number + 1) % arcs.size][0]
+        dots.push(Dot { ring, place, next, ends_arc: i + 1 == arc.size })
+      }
+    }
+  }
+
+  dots
+}
+
+fn point_of(pair: Str) -> Vec2<F64> {
+  [some(x), some(y)] = pair.split(',').map(part => part.to_float()) else panic("two numbers")
+  vec2(x, y)
+}
+
+// Takes the rope that's nearest to the middle of each gap to be the one on top.
+fn ends_in_picture(svg: Str) -> List<End> {
+  dots = dots_in(svg)
+  var exits = List<(Int, Int)>()  // a dot, and the end by which the rope leaves a crossing there
+  for under, gap in dots {
+    if not gap.ends_arc or gap.place == gap.next { continue }
+    middle = gap.place.mix(gap.next, 0.5)
+    over = dots.find_min_by(dot => (dot.place - middle).length()) else panic("there are dots")
+
+    // With y pointing down, a positive cross product is a turn to the right.
+    heads_right = (gap.next - gap.place).cross(dots[over].next - dots[over].place) > 0.0
+    first_end = 2 * exits.size
+    exits.push((under, first_end + 2))
+    exits.push((over, first_end + if heads_right { 1 } else { 3 }))
+  }
+
+  var ends = List.filled_by(2 * exits.size, i => End { strand: "", is_on_top: i % 2 == 1 })
+  exits.sort()
+  for ring in exits.chunks_by(exit => dots[exit.0].ring) {
+    for i, (_, end) in ring {
+      ends[end].strand = "{end}"
+      ends[ring[(i + 1) % ring.size].1 ^ 2].strand = "{end}"
+    }
+  }
+
+  ends
+}
+
+// Describes how the ends join, as seen from each one in turn, with no names or numbering left.
+fn shape(ends: [End]) -> List<List<Int>> {
+  partners = List.filled_by(ends.size, i => {
+    List.filled_by(ends.size, j => j).find_where(j => j != i and ends[j].strand == ends[i].strand)
+      else panic("a strand has two ends")
+  })
+
+  views = List.filled_by(ends.size, start => {
+    var seen: List<Int> = [start], view = List<Int>(), done = 0
+    while done < seen.size {
+      end = seen[done]
+      view.push(if ends[end].is_on_top { 1 } else { 0 })
+      for next in [end - end % 4 + (end + 1) % 4, Int(partners[end])] {
+        seen.push_unique(next)
+        view.push(seen.find(next) else panic("it was just added"))
+      }
+
+      done += 1
+    }
+
+    view
+  })
+
+  views.sorted()
+}

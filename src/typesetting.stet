@@ -1,0 +1,39 @@
+// Pieces of SVG that know their size, and ways to put them together.
+import markup
+import unicode
+import vectors { vec2 }
+import ./artwork { number }
+import ./geometry { Point }
+import ./packing
+
+// The content's top left corner is at the origin.
+pub data Block { size: Point, content: Html }
+
+pub table Style | size: F64 | weight: Str | color: Str {
+  title         | 26.0      | "bold"      | "#26221c"
+  heading       | 16.0      | "bold"      | "#26221c"
+  note          | 14.0      | "normal"    | "#5f584d"
+}
+
+// The viewer chooses the font, so a character's width is a generous guess.
+pub fn text_block(words: Str, style: Style) -> Block {
+  size = vec2(0.62 * style.size * F64(unicode.display_width(words)), 1.4 * style.size)
+  content: Html = """
+    <text x="{number(size.x / 2.0)}" y="{number(style.size)}" font-size="{number(style.size)}"
+      font-weight="{style.weight}" fill="{style.color}">{words}</text>
+
+    """
+  Block { size, content }
+}
+
+pub fn Block.placed(self, corner: Point) -> Html {
+  "<g transform=\"translate({number(corner.x)},{number(corner.y)})\">\n{@content}</g>\n"
+}
+
+pub fn rows(blocks: [Block], width: F64, spacing: F64) -> Block {
+  packed = packing.in_rows(blocks.map(block => block.size), width, spacing)
+  placed = List.filled_by(blocks.size, i => blocks[i].placed(packed.corners[i]))
+  Block { size: packed.size, content: "{placed}" }
+}
+
+pub fn column(blocks: [Block], spacing: F64) -> Block { rows(blocks, 0.0, spacing) }
