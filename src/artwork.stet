@@ -1,5 +1,6 @@
 // Writes one picture as SVG.
 import markup
+import ./diagram { Crossing }
 import ./geometry { Point }
 import ./inspection { Rope, rope_width }
 import ./picture { Picture }
@@ -28,9 +29,23 @@ fn hex_color(hue: Int, lightness: F64) -> Text {
 }
 
 // The picture's top left corner is at the origin.
-pub fn render(drawn: Picture) -> Html {
+pub fn render(drawn: Picture, shaded: [List<Point>], labeled: [Crossing]) -> Html {
+  patches = shaded.map(outline => patch_markup(outline))
   ropes = List.filled_by(drawn.ropes.size, ring => rope_markup(ring, drawn.ropes[ring]))
-  "{ropes}"
+  labels = labeled.map(crossing => label_markup(crossing.name, drawn.course.beside(crossing)))
+  "{patches}{ropes}{labels}"
+}
+
+fn patch_markup(outline: [Point]) -> Html {
+  "<path class=\"twist\" fill=\"#ffe49a\" d=\"{path_data(outline)}\"/>\n"
+}
+
+fn label_markup(words: Str, center: Point) -> Html {
+  """
+    <text transform="translate({coordinates(center)})" y="4" font-size="12" font-weight="bold"
+      fill="#26221c">{words}</text>
+
+    """
 }
 
 fn rope_markup(ring: Int, rope: Rope) -> Html {

@@ -6,16 +6,17 @@ import ./listing
 import ./picture
 import ./shadow
 import ./sheet
-import ./simplify
 import ./tracing
 
 // Draws a knot or link from a list of its crossings.
 data Options {
-  file: cli.FileOrDash?,  // the crossing list (default: standard input)
-  out: cli.FileOrDash?,   // where to save the SVG (default: standard output)
+  file: cli.FileOrDash?,      // the crossing list (default: standard input)
+  out: cli.FileOrDash?,       // where to save the SVG (default: standard output)
+  show: sheet.Show = :steps,  // draw every step of simplifying, or just the first or last
+  labels: Bool,               // name every crossing, and not only those about to be removed
 }
 
-Options is cli.Cli { file as "FILE", out as "-o --out" }
+Options is cli.Cli { file as "FILE", out as "-o --out", show as "--show" }
 
 fn run(options: Options) {
   if options.file?.path() is some(source) and options.out?.path() is some(target) {
@@ -28,7 +29,8 @@ fn run(options: Options) {
   given = tracing.trace_rings(list)
   if given.rings.is_empty() { fail EmptyList {} }
   shadow.refuse_unless_flat(given)
-  svg = sheet.render(list.title, simplify.Stage { diagram: given })
+  settings = sheet.Settings { title: list.title, show: options.show, label_all: options.labels }
+  svg = sheet.render(given, settings)
   io.save_or_print(options.out?.path(), add => add(svg))
 }
 

@@ -52,3 +52,14 @@ test "saves with --out, but not over the list, and not if the list is refused" w
     expect read_file("hopf") == hopf
   })
 }
+
+test "--show chooses the pictures, and --labels names the crossings" with scenarios {
+  with_tool(() => {
+    kink = "a a* b b"
+    expect run_command("", input: kink).stdout.contains("Step 1: 0 crossings")
+    expect not run_command("--show given", input: kink).stdout.contains("0 crossings")
+    expect run_command("--show simplified", input: kink).stdout.contains("Simplified: 0 crossings")
+    expect run_command("hopf --show nothing").exit_code == 2
+    expect run_command("hopf --labels").stdout.contains(">B<")
+  })
+}

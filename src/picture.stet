@@ -97,6 +97,28 @@ pub fn Course.time_of(self, pass: Pass) -> F64 {
   @times.get(pass) else panic("every pass begins a strand")
 }
 
+// Points around one of a piece's regions, along the middles of its ropes.
+pub fn Course.outline(self, pose: Pose, region: Int) -> List<Point> {
+  pose.piece.regions[region].ends.flat_map(end => {
+    number = pose.piece.strands.find_where(strand => strand.from == end or strand.to == end)
+      else panic("every end is on a strand")
+    strand = pose.piece.strands[number]
+    start = @time_of(Pass { ring: strand.ring, position: strand.position })
+    finish = start + F64(pose.lines[number].size - 1)
+    points = @curves[strand.ring].sample(start, finish, rope_width)
+    if strand.from == end { points } else { points.reversed() }
+  })
+}
+
+// A place in the wider of the angles between a crossing's ropes.
+pub fn Course.beside(self, crossing: Crossing) -> Point {
+  time = @time_of(crossing.over)
+  upper = @curves[crossing.over.ring].heading(time)
+  lower = @curves[crossing.under.ring].heading(@time_of(crossing.under))
+  wide = if upper.dot(lower) < 0.0 { upper + lower } else { upper - lower }
+  @curves[crossing.over.ring].at(time) + wide.normalize_or_zero().scale(2.0 * rope_width)
+}
+
 fn Course.cut_gaps(self, crossings: [Crossing]) -> List<Rope> {
   var gaps = List.filled(@curves.size, List<(F64, F64)>())
   for crossing in crossings.sorted_by(crossing => crossing.under.position) {

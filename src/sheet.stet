@@ -2,20 +2,78 @@
 import markup
 import vectors { vec2 }
 import ./artwork { number }
-import ./typesetting { Block, column, text_block }
+import ./diagram { Diagram }
 import ./picture
-import ./poses
-import ./simplify { Stage }
+import ./poses { Pose }
+import ./simplify { Stage, Twist }
+import ./typesetting { Block, column, rows, text_block }
+
+pub type Show = steps | given | simplified
+
+pub data Settings { title: Text? = none, show: Show = :steps, label_all: Bool = false }
 
 const margin = 32.0
+const row_width = 1200.0
 
-pub fn render(title: Str?, stage: Stage) -> Text {
-  drawn = picture.draw(stage.diagram, poses.of_stages([stage])[0])
+pub fn render(given: Diagram, settings: Settings) -> Text {
   var blocks = List<Block>()
-  if title is some(words) { blocks.push(text_block(words, :title)) }
-  blocks.push(Block { size: drawn.course.size, content: artwork.render(drawn) })
-  blocks.push(text_block(stage.diagram.crossings.size.with_noun("crossing", "crossings"), :heading))
-  document(title else "Knot diagram", column(blocks, 12.0))
+  if settings.title is some(title) { blocks.push(text_block(title, :title)) }
+  blocks.push(panels(stages_to_show(given, settings.show), settings))
+  document(settings.title else "Knot diagram", column(blocks, 24.0))
+}
+
+fn stages_to_show(given: Diagram, show: Show) -> List<Stage> {
+  match show {
+    :steps => simplify.stages(given)
+    :given => [Stage { diagram: given }]
+    :simplified => copy simplify.stages(given).last_items(1)
+  }
+}
+
+fn panels(stages: [Stage], settings: Settings) -> Block {
+  posed = poses.of_stages(stages)
+  var drawings = List<Block>(), largest = vec2(0.0, 0.0)
+  for step, stage in stages {
+    drawings.push(drawing(stage, posed[step], settings.label_all))
+    largest = largest.max(drawings[step].size)
+  }
+
+  captioned = List.filled_by(stages.size, step => {
+    stage = stages[step]
+    count = stage.diagram.crossings.size.with_noun("crossing", "crossings")
+    var parts: List<Block> = [drawings[step].with_height(largest.y)]
+    parts.push(text_block("{stage_name(settings.show, step)}: {count}", :heading))
+    if settings.show is not :given { parts.push(text_block(next_move(stage.twists), :note)) }
+    column(parts, 2.0)
+  })
+
+  // Many large pictures make a roughly square page.
+  rows(captioned, max(row_width, largest.x * F64(stages.size).sqrt()), 32.0)
+}
+
+fn drawing(stage: Stage, pieces: [Pose], label_all: Bool) -> Block {
+  drawn = picture.draw(stage.diagram, pieces)
+  shaded = stage.twists.map(twist => drawn.course.outline(pieces[twist.piece], twist.region))
+  labeled = if label_all {
+    stage.diagram.crossings
+  } else {
+    stage.twists.flat_map(twist => twist.corners)
+  }
+
+  Block { size: drawn.course.size, content: artwork.render(drawn, shaded, labeled) }
+}
+
+fn stage_name(show: Show, step: Int) -> Text {
+  if show is :simplified { "Simplified" } else if step == 0 { "As given" } else { "Step {step}" }
+}
+
+fn next_move(twists: [Twist]) -> Text {
+  if twists.is_empty() { return "No kinks or needless pairs" }
+  kinks = twists.count(twist => twist.corners.size == 1)
+  var parts = List<Text>()
+  if kinks > 0 { parts.push(kinks.with_noun("kink", "kinks")) }
+  if kinks < twists.size { parts.push((twists.size - kinks).with_noun("pair", "pairs")) }
+  "Next, remove {parts.join(" and ")} (shaded)"
 }
 
 fn document(title: Str, body: Block) -> Text {

@@ -2,7 +2,7 @@ import ./read_back
 import ./samples { Scribble, diagram_of }
 
 fn as_given(list: Str, title: Str? = none) -> Text {
-  render(title, Stage { diagram: diagram_of(list) })
+  render(diagram_of(list), Settings { title, show: :given })
 }
 
 test "the SVG of each example reads back as its list" {
@@ -27,4 +27,22 @@ test "a trefoil doesn't read back as its mirror image" {
 test "a title can't add markup" {
   svg = as_given("ring: a", "<script> & co")
   expect svg.contains("&lt;script&gt; &amp; co</text>") and not svg.contains("<script")
+}
+
+const kinked_trefoil = "A: x e* b d\nB: c a* d f\nC: e c* f b\nK: a x* y y"
+
+test "each step has its own picture, with the next twist shaded and named" {
+  svg = render(diagram_of(kinked_trefoil), Settings {})
+  (first, some(second)) =
+    svg.cut_text("As given: 4 crossings") else panic("there's no first caption")
+  expect read_back.matches(first, kinked_trefoil) and read_back.matches(second, samples.trefoil)
+  expect first.count("class=\"twist\"") == 1 and second.count("class=\"twist\"") == 0
+  expect first.contains(">K<") and not svg.contains(">A<")
+  expect second.contains("Next, remove 1 kink (shaded)") and second.contains("Step 1: 3 crossings")
+}
+
+test "can show only the first picture, or only the last" {
+  expect read_back.matches(as_given(kinked_trefoil), kinked_trefoil)
+  svg = render(diagram_of(kinked_trefoil), Settings { show: :simplified })
+  expect read_back.matches(svg, samples.trefoil)
 }

@@ -30,6 +30,10 @@ pub fn Block.placed(self, corner: Point) -> Html {
   "<g transform=\"translate({number(corner.x)},{number(corner.y)})\">\n{@content}</g>\n"
 }
 
+pub fn Block.with_height(self, height: F64) -> Block {
+  Block { size: vec2(@size.x, height), content: @placed(vec2(0.0, (height - @size.y) / 2.0)) }
+}
+
 pub fn rows(blocks: [Block], width: F64, spacing: F64) -> Block {
   packed = packing.in_rows(blocks.map(block => block.size), width, spacing)
   placed = List.filled_by(blocks.size, i => blocks[i].placed(packed.corners[i]))
