@@ -1,9 +1,10 @@
 // Writes one picture as SVG.
 import markup
+import vectors { vec2 }
 import ./diagram { Crossing }
 import ./geometry { Point }
 import ./inspection { Rope, rope_width }
-import ./picture { Picture }
+import ./picture { Course, Picture }
 
 // A rope is stroked three times, ever narrower and lighter, so that it looks round.
 data Colors { edge: Text, body: Text, shine: Text }
@@ -33,7 +34,38 @@ pub fn render(drawn: Picture, shaded: [List<Point>], labeled: [Crossing]) -> Htm
   patches = shaded.map(outline => patch_markup(outline))
   ropes = List.filled_by(drawn.ropes.size, ring => rope_markup(ring, drawn.ropes[ring]))
   labels = labeled.map(crossing => label_markup(crossing.name, drawn.course.beside(crossing)))
-  "{patches}{ropes}{labels}"
+  marks: Html = if drawn.ropes.size > 1 { ring_marks(drawn.course) } else { "" }
+  "{patches}{ropes}{marks}{labels}"
+}
+
+// Each ring's number and direction, which its linking numbers refer to.
+fn ring_marks(course: Course) -> Html {
+  var marks = List<Html>()
+  for ring, [badge_time, arrow_time] in course.open_stretches() {
+    curve = course.curves[ring]
+    marks.push(badge(ring, curve.at(badge_time)))
+    marks.push(arrow(ring, curve.at(arrow_time), curve.heading(arrow_time)))
+  }
+
+  "{marks}"
+}
+
+pub const badge_radius = 10.0
+
+pub fn badge(ring: Int, center: Point) -> Html {
+  """
+    <g transform="translate({coordinates(center)})">
+    <circle r="{number(badge_radius)}" fill="{colors_of(ring).edge}"/>
+    <text y="4" font-size="11" font-weight="bold" fill="#ffffff">{ring + 1}</text>
+    </g>
+
+    """
+}
+
+fn arrow(ring: Int, center: Point, heading: Point) -> Html {
+  shape = [vec2(9.0, 0.0), vec2(-7.0, 9.0), vec2(-3.0, 0.0), vec2(-7.0, -9.0)]
+  outline = shape.map(corner => center + corner.rotate(heading))
+  "<path fill=\"{colors_of(ring).edge}\" d=\"{path_data(outline)}\"/>\n"
 }
 
 fn patch_markup(outline: [Point]) -> Html {

@@ -7,6 +7,9 @@
 // that the ring runs through them. A ring with no crossings has one.
 pub data Ring { strands: List<Text> }
 
+// The ring's first strand in the list, which is the one that leads into its first pass.
+pub fn Ring.name(self) -> Str { @strands[@strands.size - 1] }
+
 // One trip through a crossing, which the ring leaves by its strand number `position`.
 pub data Pass { ring: Size, position: Size }
 

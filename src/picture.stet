@@ -119,6 +119,20 @@ pub fn Course.beside(self, crossing: Crossing) -> Point {
   @curves[crossing.over.ring].at(time) + wide.normalize_or_zero().scale(2.0 * rope_width)
 }
 
+// For each ring, the times at the middles of its two longest strands, where marks have most room.
+pub fn Course.open_stretches(self) -> List<[F64; 2]> {
+  var passes = List.filled(@curves.size, List<F64>())
+  for pass, time in @times { passes[pass.ring].push(time) }
+  List.filled_by(@curves.size, ring => {
+    period = @curves[ring].period()
+    if passes[ring].is_empty() { return [0.25 * period, 0.75 * period] }
+    bounds = passes[ring] + [period]
+    strands = List.filled_by(passes[ring].size, i => (bounds[i], bounds[i + 1]))
+    middles = strands.sorted_by(((from, to)) => from - to).map(((from, to)) => (from + to) / 2.0)
+    [middles[0], middles[1]]
+  })
+}
+
 fn Course.cut_gaps(self, crossings: [Crossing]) -> List<Rope> {
   var gaps = List.filled(@curves.size, List<(F64, F64)>())
   for crossing in crossings.sorted_by(crossing => crossing.under.position) {

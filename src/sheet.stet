@@ -3,6 +3,7 @@ import markup
 import vectors { vec2 }
 import ./artwork { number }
 import ./diagram { Diagram }
+import ./linking
 import ./picture
 import ./poses { Pose }
 import ./simplify { Stage, Twist }
@@ -14,11 +15,13 @@ pub data Settings { title: Text? = none, show: Show = :steps, label_all: Bool = 
 
 const margin = 32.0
 const row_width = 1200.0
+const least_report_width = 640.0
 
 pub fn render(given: Diagram, settings: Settings) -> Text {
   var blocks = List<Block>()
   if settings.title is some(title) { blocks.push(text_block(title, :title)) }
-  blocks.push(panels(stages_to_show(given, settings.show), settings))
+  pictures = panels(stages_to_show(given, settings.show), settings)
+  blocks += [pictures, linking.report(given, max(pictures.size.x, least_report_width))]
   document(settings.title else "Knot diagram", column(blocks, 24.0))
 }
 

@@ -9,18 +9,20 @@ import ./packing
 // The content's top left corner is at the origin.
 pub data Block { size: Point, content: Html }
 
-pub table Style | size: F64 | weight: Str | color: Str {
-  title         | 26.0      | "bold"      | "#26221c"
-  heading       | 16.0      | "bold"      | "#26221c"
-  note          | 14.0      | "normal"    | "#5f584d"
+pub table Style | size: F64 | weight: Str | color: Str | is_centered: Bool {
+  title         | 26.0      | "bold"      | "#26221c"  | true
+  heading       | 16.0      | "bold"      | "#26221c"  | true
+  note          | 14.0      | "normal"    | "#5f584d"  | true
+  entry         | 14.0      | "normal"    | "#26221c"  | false
 }
 
 // The viewer chooses the font, so a character's width is a generous guess.
 pub fn text_block(words: Str, style: Style) -> Block {
   size = vec2(0.62 * style.size * F64(unicode.display_width(words)), 1.4 * style.size)
+  (x, anchor) = if style.is_centered { (size.x / 2.0, "middle") } else { (0.0, "start") }
   content: Html = """
-    <text x="{number(size.x / 2.0)}" y="{number(style.size)}" font-size="{number(style.size)}"
-      font-weight="{style.weight}" fill="{style.color}">{words}</text>
+    <text x="{number(x)}" y="{number(style.size)}" font-size="{number(style.size)}"
+      text-anchor="{anchor}" font-weight="{style.weight}" fill="{style.color}">{words}</text>
 
     """
   Block { size, content }
@@ -32,6 +34,10 @@ pub fn Block.placed(self, corner: Point) -> Html {
 
 pub fn Block.with_height(self, height: F64) -> Block {
   Block { size: vec2(@size.x, height), content: @placed(vec2(0.0, (height - @size.y) / 2.0)) }
+}
+
+pub fn Block.at_least_wide(take self, width: F64) -> Block {
+  Block { ..self, size: vec2(max(@size.x, width), @size.y) }
 }
 
 pub fn rows(blocks: [Block], width: F64, spacing: F64) -> Block {
