@@ -13,7 +13,12 @@ const first_hues = [6, 208, 42, 148, 278, 182, 328, 84]
 
 fn colors_of(ring: Int) -> Colors {
   hue = (first_hues[ring % first_hues.size] + 17 * (ring / first_hues.size)) % 360
-  Colors { edge: hex_color(hue, 0.26), body: hex_color(hue, 0.52), shine: hex_color(hue, 0.68) }
+  lightness = if 70 <= hue <= 190 { 0.42 } else { 0.53 }  // Greens look brighter than other hues.
+  Colors {
+    edge: hex_color(hue, lightness / 2.0),
+    body: hex_color(hue, lightness),
+    shine: hex_color(hue, lightness + 0.15),
+  }
 }
 
 // Converts from HSL, which some SVG editors can't read.
@@ -69,7 +74,7 @@ fn arrow(ring: Int, center: Point, heading: Point) -> Html {
 }
 
 fn patch_markup(outline: [Point]) -> Html {
-  "<path class=\"twist\" fill=\"#ffe49a\" d=\"{path_data(outline)}\"/>\n"
+  "<path class=\"twist\" fill=\"#dcd9e6\" d=\"{path_data(outline)}\"/>\n"
 }
 
 fn label_markup(words: Str, center: Point) -> Html {

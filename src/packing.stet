@@ -5,10 +5,21 @@ import ./geometry { Point }
 // `corners` has each box's top left corner, measured right and down from that of the whole.
 pub data Packing { corners: List<Point>, size: Point }
 
+// Where a box goes in a row that's taller than it is.
+pub table Alignment | share_above: F64 {
+  middle            | 0.5
+  bottom            | 1.0
+}
+
 data Row { boxes: List<Point>, size: Point }
 
 // A row is only wider than `width` if it has a single box.
-pub fn in_rows(boxes: [Point], width: F64, spacing: F64) -> Packing {
+pub fn in_rows(
+  boxes: [Point],
+  width: F64,
+  spacing: F64,
+  alignment: Alignment = :middle,
+) -> Packing {
   var rows = List<Row>(), widest = 0.0
   for box in boxes {
     if rows.last() is some(last) and last.size.x + spacing + box.x <= width {
@@ -26,7 +37,7 @@ pub fn in_rows(boxes: [Point], width: F64, spacing: F64) -> Packing {
     top = if number == 0 { 0.0 } else { bottom + spacing }
     var left = (widest - row.size.x) / 2.0
     for box in row.boxes {
-      corners.push(vec2(left, top + (row.size.y - box.y) / 2.0))
+      corners.push(vec2(left, top + (row.size.y - box.y) * alignment.share_above))
       left += box.x + spacing
     }
 

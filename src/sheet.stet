@@ -14,7 +14,7 @@ pub type Show = steps | given | simplified
 pub data Settings { title: Text? = none, show: Show = :steps, label_all: Bool = false }
 
 const margin = 32.0
-const row_width = 1200.0
+const row_width = 1400.0
 const least_report_width = 640.0
 
 pub fn render(given: Diagram, settings: Settings) -> Text {
@@ -35,23 +35,18 @@ fn stages_to_show(given: Diagram, show: Show) -> List<Stage> {
 
 fn panels(stages: [Stage], settings: Settings) -> Block {
   posed = poses.of_stages(stages)
-  var drawings = List<Block>(), largest = vec2(0.0, 0.0)
+  var captioned = List<Block>()
   for step, stage in stages {
-    drawings.push(drawing(stage, posed[step], settings.label_all))
-    largest = largest.max(drawings[step].size)
-  }
-
-  captioned = List.filled_by(stages.size, step => {
-    stage = stages[step]
     count = stage.diagram.crossings.size.with_noun("crossing", "crossings")
-    var parts: List<Block> = [drawings[step].with_height(largest.y)]
+    var parts: List<Block> = [drawing(stage, posed[step], settings.label_all)]
     parts.push(text_block("{stage_name(settings.show, step)}: {count}", :heading))
     if settings.show is not :given { parts.push(text_block(next_move(stage.twists), :note)) }
-    column(parts, 2.0)
-  })
+    captioned.push(column(parts, 2.0))
+  }
 
   // Many large pictures make a roughly square page.
-  rows(captioned, max(row_width, largest.x * F64(stages.size).sqrt()), 32.0)
+  width = max(row_width, captioned[0].size.x * (F64(stages.size).sqrt() + 0.5))
+  rows(captioned, width, 32.0, :bottom)
 }
 
 fn drawing(stage: Stage, pieces: [Pose], label_all: Bool) -> Block {

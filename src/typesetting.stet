@@ -4,7 +4,7 @@ import unicode
 import vectors { vec2 }
 import ./artwork { number }
 import ./geometry { Point }
-import ./packing
+import ./packing { Alignment }
 
 // The content's top left corner is at the origin.
 pub data Block { size: Point, content: Html }
@@ -32,16 +32,12 @@ pub fn Block.placed(self, corner: Point) -> Html {
   "<g transform=\"translate({number(corner.x)},{number(corner.y)})\">\n{@content}</g>\n"
 }
 
-pub fn Block.with_height(self, height: F64) -> Block {
-  Block { size: vec2(@size.x, height), content: @placed(vec2(0.0, (height - @size.y) / 2.0)) }
-}
-
 pub fn Block.at_least_wide(take self, width: F64) -> Block {
   Block { ..self, size: vec2(max(@size.x, width), @size.y) }
 }
 
-pub fn rows(blocks: [Block], width: F64, spacing: F64) -> Block {
-  packed = packing.in_rows(blocks.map(block => block.size), width, spacing)
+pub fn rows(blocks: [Block], width: F64, spacing: F64, alignment: Alignment = :middle) -> Block {
+  packed = packing.in_rows(blocks.map(block => block.size), width, spacing, alignment)
   placed = List.filled_by(blocks.size, i => blocks[i].placed(packed.corners[i]))
   Block { size: packed.size, content: "{placed}" }
 }
