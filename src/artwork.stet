@@ -34,10 +34,10 @@ fn hex_color(hue: Int, lightness: F64) -> Text {
   "#{channels.join("")}"
 }
 
-// The picture's top left corner is at the origin.
-pub fn render(drawn: Picture, shaded: [List<Point>], labeled: [Crossing]) -> Html {
+// The picture's top left corner is at the origin. `step` keeps its ids apart from the others'.
+pub fn render(step: Int, drawn: Picture, shaded: [List<Point>], labeled: [Crossing]) -> Html {
   patches = shaded.map(outline => patch_markup(outline))
-  ropes = List.filled_by(drawn.ropes.size, ring => rope_markup(ring, drawn.ropes[ring]))
+  ropes = List.filled_by(drawn.ropes.size, ring => rope_markup(step, ring, drawn.ropes[ring]))
   labels = labeled.map(crossing => label_markup(crossing.name, drawn.course.beside(crossing)))
   marks: Html = if drawn.ropes.size > 1 { ring_marks(drawn.course) } else { "" }
   "{patches}{ropes}{marks}{labels}"
@@ -85,14 +85,15 @@ fn label_markup(words: Str, center: Point) -> Html {
     """
 }
 
-fn rope_markup(ring: Int, rope: Rope) -> Html {
+fn rope_markup(step: Int, ring: Int, rope: Rope) -> Html {
   colors = colors_of(ring)
   path = rope.arcs.map(arc => path_data(arc)).join(" ")
   """
     <g class="rope" fill="none" stroke-linecap="round" stroke-linejoin="round">
-    <path stroke="{colors.edge}" stroke-width="{number(rope_width)}" d="{path}"/>
-    <path stroke="{colors.body}" stroke-width="{number(rope_width - 3.0)}" d="{path}"/>
-    <path stroke="{colors.shine}" stroke-width="3" d="{path}"/>
+    <defs><path id="rope-{step}-{ring}" d="{path}"/></defs>
+    <use href="#rope-{step}-{ring}" stroke="{colors.edge}" stroke-width="{number(rope_width)}"/>
+    <use href="#rope-{step}-{ring}" stroke="{colors.body}" stroke-width="{number(rope_width - 3.0)}"/>
+    <use href="#rope-{step}-{ring}" stroke="{colors.shine}" stroke-width="3"/>
     </g>
 
     """

@@ -38,7 +38,7 @@ fn panels(stages: [Stage], settings: Settings) -> Block {
   var captioned = List<Block>()
   for step, stage in stages {
     count = stage.diagram.crossings.size.with_noun("crossing", "crossings")
-    var parts: List<Block> = [drawing(stage, posed[step], settings.label_all)]
+    var parts: List<Block> = [drawing(step, stage, posed[step], settings.label_all)]
     parts.push(text_block("{stage_name(settings.show, step)}: {count}", :heading))
     if settings.show is not :given { parts.push(text_block(next_move(stage.twists), :note)) }
     captioned.push(column(parts, 2.0))
@@ -49,7 +49,7 @@ fn panels(stages: [Stage], settings: Settings) -> Block {
   rows(captioned, width, 32.0, :bottom)
 }
 
-fn drawing(stage: Stage, pieces: [Pose], label_all: Bool) -> Block {
+fn drawing(step: Int, stage: Stage, pieces: [Pose], label_all: Bool) -> Block {
   drawn = picture.draw(stage.diagram, pieces)
   shaded = stage.twists.map(twist => drawn.course.outline(pieces[twist.piece], twist.region))
   labeled = if label_all {
@@ -58,7 +58,7 @@ fn drawing(stage: Stage, pieces: [Pose], label_all: Bool) -> Block {
     stage.twists.flat_map(twist => twist.corners)
   }
 
-  Block { size: drawn.course.size, content: artwork.render(drawn, shaded, labeled) }
+  Block { size: drawn.course.size, content: artwork.render(step, drawn, shaded, labeled) }
 }
 
 fn stage_name(show: Show, step: Int) -> Text {

@@ -46,3 +46,13 @@ test "can show only the first picture, or only the last" {
   svg = render(diagram_of(kinked_trefoil), Settings { show: :simplified })
   expect read_back.matches(svg, samples.trefoil)
 }
+
+test "each rope is stroked along its own path" {
+  svg = render(diagram_of("{kinked_trefoil}\nring: z"), Settings {})
+  ropes = svg.split_text("<path id=\"").list()[1..]
+  expect ropes.size == 4
+  for rope in ropes {
+    link = "href=\"#{rope.cut('"').0}\""
+    expect rope.count(link) == 3 and svg.count(link) == 3
+  }
+}
