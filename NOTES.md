@@ -13,3 +13,10 @@
 5. A list that can't lie flat as given is refused, and one that can is accepted.
 
 ## Other rules
+- One step removes every kink and pair that it can without using a crossing twice. Ropes are never slid across a crossing, so the last picture may not be the simplest one possible.
+- Parts that don't cross each other are drawn side by side, even if one lay inside the other a step earlier.
+- The outside is a region with many corners and little nesting, chosen for the last picture. Earlier steps keep it where they can, so `--show given` may look different from the first of the steps.
+- Rings are numbered by first mention, with plain rings last. A crossing with no name is `#3` if it's the third.
+- With more than eight rings, the pairs that never cross share one line of the report.
+- An empty list is refused, and so are control characters and two crossings with one name. A crossing can't be named `title` or `ring`.
+- A run that fails leaves the output file as it was, and `--out` may not name the list's file.

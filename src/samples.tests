@@ -11,6 +11,7 @@ pub const hopf: Str = embed "../examples/hopf.knot"
 pub const solomon: Str = embed "../examples/solomon.knot"
 pub const whitehead: Str = embed "../examples/whitehead.knot"
 pub const borromean: Str = embed "../examples/borromean.knot"
+pub const tangle: Str = embed "../examples/tangle.knot"
 
 pub fn diagram_of(text: Str) -> Diagram { tracing.trace_rings(listing.parse(text)) }
 

@@ -15,6 +15,7 @@ test "pulls one ring off another that it only lies on" {
 
 test "separate twists go in one step, and one that they uncover in the next" {
   expect crossing_counts("a a* b c\nc b* d e\ne d* f f") == [3, 1, 0]
+  expect crossing_counts(samples.tangle) == [13, 6, 3, 2]
 }
 
 test "leaves real knots and links alone" {
