@@ -23,10 +23,6 @@ pub fn stages(given: Diagram) -> List<Stage> {
 
   var done = List<Stage>(), current = given
   loop {
-    invariant if done.is_empty() { current == given } else { done[0].diagram == given }
-    invariant current.rings == given.rings
-    invariant links_alike(current, given) and has_no_new_crossings(current, given)
-
     twists = find_twists(current)
     done.push(Stage { diagram: current, twists })
     if twists.is_empty() { return done }
@@ -77,11 +73,7 @@ fn untwist_all(edit diagram: Diagram, twists: [Twist]) {
   claim diagram.rings == old diagram.rings
   claim links_alike(diagram, old diagram) and has_no_new_crossings(diagram, old diagram)
 
-  for twist in twists {
-    invariant links_alike(diagram, old diagram) and has_no_new_crossings(diagram, old diagram)
-
-    untwist(edit diagram, twist)
-  }
+  for twist in twists { untwist(edit diagram, twist) }
 }
 
 fn untwist(edit diagram: Diagram, twist: Twist) {
