@@ -1,5 +1,7 @@
 // Checks finished pages as a reader sees them. The limits here are the tests' own, in pixels, so
 // that a change to the program's sizes can't move them.
+import ./read_back
+import ./reader { Picture }
 import ./samples { Scribble, diagram_of }
 import ./sheet { Settings }
 import ./viewer { Bounds, Mark, Page, Panel, Point }
@@ -58,8 +60,7 @@ fn links_of(panel: Panel) -> List<Link> {
 }
 
 fn Link.distance_to(self, point: Point) -> F64 {
-  share = (point - @from).dot(@to - @from) / (@to - @from).length_squared()
-  (point - @from.mix(@to, share.clamp(0.0, 1.0))).length()
+  (point - reader.nearest_on(@from, @to, point)).length()
 }
 
 // The ropes are thick enough to see, and have paper between them, at the underpasses too.
@@ -82,12 +83,75 @@ fn expect_ropes_apart(panel: Panel) {
   }
 }
 
+// What the report says, by the rings' numbers.
+data Report { strands: Map<Int, Text> = Map(), linking_numbers: Map<(Int, Int), Int> = Map() }
+
+fn Report.of(marks: [Mark]) -> Report {
+  var report = Report {}, numbers = List<Int>()
+  for mark in marks {
+    if mark is :badge(badge) { numbers.push(badge.number) }
+    :words(words) = mark else continue
+    if numbers is [ring] {
+      report.strands[ring] = words.text.strip_prefix("has strand ") else panic("it's in the key")
+    } else if numbers is [a, b] {
+      digits = words.text.trim_prefix("linking number ").replace("−", "-")
+      report.linking_numbers[(a, b)] = digits.to_int() else panic("it's a linking number")
+    }
+
+    numbers.clear()
+  }
+
+  report
+}
+
+// A reader who follows the arrows gets the report's linking numbers. A pair that it leaves out
+// never crosses.
+fn expect_reported_links(panel: Panel, report: Report) {
+  picture = Picture.of(panel)
+  expect panel.caption.text.contains(": {picture.crossings.size} crossing")
+  if picture.ropes.size == 1 { return }
+  rings = picture.rings(panel.marks)
+  expect report.strands.size == rings.size
+  for b in 1..=rings.size {
+    for a in 1..b {
+      if report.linking_numbers.get((a, b)) is some(reported) {
+        expect picture.linking_number(rings, a, b) == reported
+        expect picture.linking_number(rings, b, a) == reported
+      } else {
+        expect picture.crossings.all(
+          c => [rings[c.over.rope].number, rings[c.under.rope].number].sorted() != [a, b]
+        )
+      }
+    }
+  }
+}
+
+// The rope with a ring's number goes through that ring's crossings in the list, by their labels, in
+// the order of its arrow. A later step only leaves some out.
+fn expect_listed_walks(panel: Panel, report: Report, list: Str) {
+  picture = Picture.of(panel)
+  if picture.ropes.size == 1 { return }
+  names = picture.names(panel.marks).map(name => name else panic("every crossing has a label"))
+  for rope, ring in picture.rings(panel.marks) {
+    strand = report.strands.get(ring.number) else panic("the key has every ring")
+    listed = read_back.walk_in_list(list, strand).filter(((name, _)) => names.has(name))
+    drawn = picture.walk(rope, ring.direction).map(((at, is_on_top)) => (names[at], is_on_top))
+    start = drawn.find_where(pass => listed.first() == pass) else 0
+    expect drawn[start..] + drawn[..start] == listed
+  }
+}
+
 fn expect_sound_page(list: Str, settings: Settings) {
   page = viewer.open(sheet.render(diagram_of(list), settings))
   expect_room(page)
   parts = page.parts()
+  report = Report.of(parts.report)
   expect not parts.panels.is_empty()
-  for panel in parts.panels { expect_ropes_apart(panel) }
+  for panel in parts.panels {
+    expect_ropes_apart(panel)
+    expect_reported_links(panel, report)
+    if settings.label_all { expect_listed_walks(panel, report, list) }
+  }
 }
 
 test "the page of each example is sound" {
@@ -95,17 +159,18 @@ test "the page of each example is sound" {
     samples.trefoil, samples.figure_eight, samples.hopf, samples.solomon, samples.whitehead,
     samples.borromean, samples.tangle,
   )
-  expect_sound_page(list, Settings { title: "A title that's wider than a small picture" })
+  title = "A title that's wider than a small picture"
+  expect_sound_page(list, Settings { title, label_all: each(false, true) })
 }
 
 test "a page with separate pieces and many rings is sound, whatever it shows" {
   list = "{samples.solomon}x x* y y\n" + List.filled_by(8, i => "ring: r{i}\n").join("")
-  expect_sound_page(list, Settings { show: each(sheet.Show.all) })
+  expect_sound_page(list, Settings { show: each(sheet.Show.all), label_all: true })
 }
 
 test "the page of a scribble is sound" {
   set_time_limit(120s)
   seed = each(200..224)
   list = Scribble { seed: u32(seed), rings: 1 + seed % 3, corners: 3 + seed % 4 }.text()
-  expect_sound_page(list, Settings {})
+  expect_sound_page(list, Settings { label_all: each(false, true) })
 }

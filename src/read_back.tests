@@ -3,7 +3,7 @@
 import vectors { Vec2, vec2 }
 
 // Ends are numbered four to a crossing, counterclockwise as the viewer sees them.
-data End { strand: Text, is_on_top: Bool }
+data End { strand: Text, is_on_top: Bool, crossing: Text = "" }
 
 pub fn matches(svg: Str, list: Str) -> Bool {
   shape(ends_in_picture(svg)) == shape(ends_in_list(list))
@@ -13,8 +13,10 @@ fn ends_in_list(list: Str) -> List<End> {
   var ends = List<End>()
   for line in list.lines() {
     if ["#", "title:", "ring:"].any(start => line.starts_with(start)) { continue }
-    for word in (line.cut(':').1 else line).words() {
-      ends.push(End { strand: word.trim_suffix("*"), is_on_top: word.ends_with("*") })
+    (head, rest) = line.cut(':')
+    crossing: Text = if rest is none { "#{ends.size / 4 + 1}" } else { head }
+    for word in (rest else line).words() {
+      ends.push(End { strand: word.trim_suffix("*"), is_on_top: word.ends_with("*"), crossing })
     }
   }
 
@@ -22,6 +24,29 @@ fn ends_in_list(list: Str) -> List<End> {
     ..ends[i],
     is_on_top: ends[i].is_on_top or ends[i ^ 2].is_on_top,
   })
+}
+
+// The crossings that a strand's ring comes to, and whether it's on top at each. It sets off into
+// the crossing at which the ring is first mentioned.
+pub fn walk_in_list(list: Str, strand: Str) -> List<(Text, Bool)> {
+  ends = ends_in_list(list)
+  start = ends.find_where(end => end.strand == strand) else return []
+  first = entrances(ends, start).map(end => min(end, end ^ 2)).min() else panic("it has a start")
+  entrances(ends, first).map(end => (ends[end].crossing, ends[end].is_on_top))
+}
+
+fn entrances(ends: [End], start: Int) -> List<Int> {
+  var found: List<Int> = [start]
+  loop {
+    next = partner_of(ends, found[found.size - 1] ^ 2)
+    if next == start { return found }
+    found.push(next)
+  }
+}
+
+fn partner_of(ends: [End], end: Int) -> Int {
+  List.filled_by(ends.size, i => i).find_where(i => i != end and ends[i].strand == ends[end].strand)
+    else panic("a strand has two ends")
 }
 
 data Dot { ring: Int, place: Vec2<F64>, next: Vec2<F64>, ends_arc: Bool }
@@ -77,17 +102,13 @@ fn ends_in_picture(svg: Str) -> List<End> {
 
 // Describes how the ends join, as seen from each one in turn, with no names or numbering left.
 fn shape(ends: [End]) -> List<List<Int>> {
-  partners = List.filled_by(ends.size, i => {
-    List.filled_by(ends.size, j => j).find_where(j => j != i and ends[j].strand == ends[i].strand)
-      else panic("a strand has two ends")
-  })
-
+  partners = List.filled_by(ends.size, end => partner_of(ends, end))
   views = List.filled_by(ends.size, start => {
     var seen: List<Int> = [start], view = List<Int>(), done = 0
     while done < seen.size {
       end = seen[done]
       view.push(if ends[end].is_on_top { 1 } else { 0 })
-      for next in [end - end % 4 + (end + 1) % 4, Int(partners[end])] {
+      for next in [end - end % 4 + (end + 1) % 4, partners[end]] {
         seen.push_unique(next)
         view.push(seen.find(next) else panic("it was just added"))
       }
