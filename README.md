@@ -65,4 +65,4 @@ seconds on four cores.
 | simplify | Remove kinks and pairs |
 | poses, layout, mesh, ropes | Choose the outside, relax a mesh, and let the ropes settle |
 | picture, curve, inspection | Smooth the ropes, cut the gaps and check the result |
-| sheet, artwork, linking, typesetting | Write the page |
+| sheet, artwork, labels, linking, typesetting | Write the page |

@@ -1,9 +1,9 @@
 // Writes one picture as SVG.
 import markup
 import vectors { vec2 }
-import ./diagram { Crossing }
 import ./geometry { Point }
 import ./inspection { Rope, rope_width }
+import ./labels { Label }
 import ./picture { Course, Picture }
 
 // A rope is stroked three times, ever narrower and lighter, so that it looks round.
@@ -35,12 +35,12 @@ fn hex_color(hue: Int, lightness: F64) -> Text {
 }
 
 // The picture's top left corner is at the origin. `step` keeps its ids apart from the others'.
-pub fn render(step: Int, drawn: Picture, shaded: [List<Point>], labeled: [Crossing]) -> Html {
+pub fn render(step: Int, drawn: Picture, shaded: [List<Point>], placed: [Label]) -> Html {
   patches = shaded.map(outline => patch_markup(outline))
   ropes = List.filled_by(drawn.ropes.size, ring => rope_markup(step, ring, drawn.ropes[ring]))
-  labels = labeled.map(crossing => label_markup(crossing.name, drawn.course.beside(crossing)))
+  names = placed.map(label => label_markup(label))
   marks: Html = if drawn.ropes.size > 1 { ring_marks(drawn.course) } else { "" }
-  "{patches}{ropes}{marks}{labels}"
+  "{patches}{ropes}{marks}{names}"
 }
 
 // Each ring's number and direction, which its linking numbers refer to.
@@ -77,10 +77,10 @@ fn patch_markup(outline: [Point]) -> Html {
   "<path class=\"twist\" fill=\"#dcd9e6\" d=\"{path_data(outline)}\"/>\n"
 }
 
-fn label_markup(words: Str, center: Point) -> Html {
+fn label_markup(label: Label) -> Html {
   """
-    <text transform="translate({coordinates(center)})" y="4" font-size="12" font-weight="bold"
-      fill="#26221c">{words}</text>
+    <text transform="translate({coordinates(label.center)})" y="4" font-size="{number(labels.font_size)}" font-weight="bold"
+      fill="#26221c">{label.words}</text>
 
     """
 }

@@ -22,7 +22,7 @@ pub data Rope { arcs: List<List<Point>> }
 data Spot { ring: Int, arc: Int, along: F64, place: Point, next: Point?, heading: Point }
 
 // The gap that comes before an arc.
-data Gap { ring: Int, arc: Int, from: Point, to: Point }
+pub data Gap { ring: Int, arc: Int, from: Point, to: Point }
 
 // A rope that runs through a gap.
 data Bridge { spot: Spot, hand: Hand }
@@ -69,7 +69,7 @@ fn spots_of(ropes: [Rope]) -> List<Spot> {
   spots
 }
 
-fn gaps_of(ropes: [Rope]) -> List<Gap> {
+pub fn gaps_of(ropes: [Rope]) -> List<Gap> {
   var gaps = List<Gap>()
   for ring, rope in ropes {
     if rope.is_closed() { continue }

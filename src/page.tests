@@ -83,6 +83,18 @@ fn expect_ropes_apart(panel: Panel) {
   }
 }
 
+// No label, number or arrow is painted into the gap of an underpass.
+fn expect_gaps_clear(panel: Panel) {
+  covers =
+    panel.marks.filter(mark => mark is :words(_) | :badge(_) | :arrow(_)).map(mark => mark.bounds())
+  for crossing in Picture.of(panel).crossings {
+    for share in [-0.3, -0.15, 0.0, 0.15, 0.3] {
+      spot = Bounds.around([crossing.under.point + crossing.under.heading.scale(share)])
+      expect covers.all(cover => cover.distance_to(spot) >= 4.0)
+    }
+  }
+}
+
 // What the report says, by the rings' numbers.
 data Report { strands: Map<Int, Text> = Map(), linking_numbers: Map<(Int, Int), Int> = Map() }
 
@@ -149,6 +161,7 @@ fn expect_sound_page(list: Str, settings: Settings) {
   expect not parts.panels.is_empty()
   for panel in parts.panels {
     expect_ropes_apart(panel)
+    expect_gaps_clear(panel)
     expect_reported_links(panel, report)
     if settings.label_all { expect_listed_walks(panel, report, list) }
   }
@@ -166,6 +179,34 @@ test "the page of each example is sound" {
 test "a page with separate pieces and many rings is sound, whatever it shows" {
   list = "{samples.solomon}x x* y y\n" + List.filled_by(8, i => "ring: r{i}\n").join("")
   expect_sound_page(list, Settings { show: each(sheet.Show.all), label_all: true })
+}
+
+fn with_names(list: Str, suffix: Str) -> Text {
+  var named = ""
+  for number, line in list.lines() {
+    is_unnamed = not line.contains(":")
+    named += if is_unnamed { "{number}{suffix}: {line}\n" } else { "{line}\n" }
+  }
+
+  named
+}
+
+test "long names are written in full, on the page and clear of the gaps" {
+  list = with_names(
+    each("a e* b d\nc a* d f\ne c* f b", "a c* b d\nc* a d b"),
+    "-is-a-crossing-with-a-long-name",
+  )
+  expect_sound_page(list, Settings { label_all: true })
+  expect sheet.render(diagram_of(list), Settings { label_all: true })
+    .contains(">1-is-a-crossing-with-a-long-name<")
+}
+
+test "a name is cut short only if it has no room among the crossings" {
+  (suffix, is_cut) = each(("-left", false), ("-is-a-crossing-with-a-long-name", true))
+  list = with_names(samples.torus(7, 8), suffix)
+  settings = Settings { show: :given, label_all: true }
+  expect_sound_page(list, settings)
+  expect sheet.render(diagram_of(list), settings).contains("…<") == is_cut
 }
 
 test "the page of a scribble is sound" {

@@ -110,13 +110,23 @@ pub fn Course.outline(self, pose: Pose, region: Int) -> List<Point> {
   })
 }
 
-// A place in the wider of the angles between a crossing's ropes.
-pub fn Course.beside(self, crossing: Crossing) -> Point {
-  time = @time_of(crossing.over)
-  upper = @curves[crossing.over.ring].heading(time)
+pub fn Course.place_of(self, crossing: Crossing) -> Point {
+  @curves[crossing.over.ring].at(@time_of(crossing.over))
+}
+
+// A place in each of the angles between a crossing's ropes, the wider ones first.
+pub fn Course.beside(self, crossing: Crossing) -> List<Point> {
+  upper = @curves[crossing.over.ring].heading(@time_of(crossing.over))
   lower = @curves[crossing.under.ring].heading(@time_of(crossing.under))
-  wide = if upper.dot(lower) < 0.0 { upper + lower } else { upper - lower }
-  @curves[crossing.over.ring].at(time) + wide.normalize_or_zero().scale(2.0 * rope_width)
+  (wide, narrow) = if upper.dot(lower) < 0.0 {
+    (upper + lower, upper - lower)
+  } else {
+    (upper - lower, upper + lower)
+  }
+
+  [wide, wide.scale(-1.0), narrow, narrow.scale(-1.0)].map(
+    way => @place_of(crossing) + way.normalize_or_zero().scale(2.0 * rope_width)
+  )
 }
 
 // For each ring, the times at the middles of its two longest strands, where marks have most room.

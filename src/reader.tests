@@ -1,6 +1,6 @@
 // Works out from a picture's marks what a reader would: where the ropes cross, which number each
 // has, and which way its arrow points.
-import ./viewer { Badge, Mark, Panel, Point, Rope, Shape }
+import ./viewer { Badge, Bounds, Mark, Panel, Point, Rope, Shape }
 
 // The place on a rope that's nearest to something. `step` counts the rope's points up to there.
 pub data Place { rope: Int, step: Int, point: Point, heading: Point, distance: F64 }
@@ -117,7 +117,8 @@ pub fn Picture.names(self, marks: [Mark]) -> List<Text?> {
   var names = List<Text?>.filled(@crossings.size, none)
   for mark in marks {
     :words(label) = mark else continue
-    distances = @crossings.map(crossing => (crossing.over.point - label.bounds.center()).length())
+    distances =
+      @crossings.map(crossing => label.bounds.distance_to(Bounds.around([crossing.over.point])))
     nearest = distances.find_min_by(distance => distance) else panic("a label has a crossing")
     expect distances[nearest] < 30.0 and names[nearest] is none
     names[nearest] = label.text

@@ -3,6 +3,7 @@ import markup
 import vectors { vec2 }
 import ./artwork { number }
 import ./diagram { Diagram }
+import ./labels
 import ./linking
 import ./picture
 import ./poses { Pose }
@@ -58,7 +59,11 @@ fn drawing(step: Int, stage: Stage, pieces: [Pose], label_all: Bool) -> Block {
     stage.twists.flat_map(twist => twist.corners)
   }
 
-  Block { size: drawn.course.size, content: artwork.render(step, drawn, shaded, labeled) }
+  placed = labels.place(drawn, labeled)
+  Block {
+    size: drawn.course.size,
+    content: artwork.render(step, drawn, shaded, placed),
+  }.with_side_margins(labels.overhang(placed, drawn.course.size.x))
 }
 
 fn stage_name(show: Show, step: Int) -> Text {

@@ -36,6 +36,11 @@ pub fn Block.at_least_wide(take self, width: F64) -> Block {
   Block { ..self, size: vec2(max(@size.x, width), @size.y) }
 }
 
+pub fn Block.with_side_margins(take self, margin: F64) -> Block {
+  if margin == 0.0 { return self }
+  Block { size: @size + vec2(2.0 * margin, 0.0), content: @placed(vec2(margin, 0.0)) }
+}
+
 pub fn rows(blocks: [Block], width: F64, spacing: F64, alignment: Alignment = :middle) -> Block {
   packed = packing.in_rows(blocks.map(block => block.size), width, spacing, alignment)
   placed = List.filled_by(blocks.size, i => blocks[i].placed(packed.corners[i]))

@@ -1,0 +1,90 @@
+// Finds a place for each crossing's name, where it hides no underpass.
+import unicode
+import vectors { vec2 }
+import ./diagram { Crossing }
+import ./geometry { Point }
+import ./inspection { Gap, rope_width }
+import ./picture { Picture }
+
+pub const font_size = 12.0
+
+// The words reach `half_size` from the center, each way.
+pub data Label { words: Text, center: Point, half_size: Point }
+
+// A name of up to this many characters is never cut short.
+const shortest_name = 5
+
+// What a label has to keep away from.
+data Obstacles { gaps: List<Gap>, crossings: List<Point>, labels: List<Label> = [] }
+
+pub fn place(drawn: Picture, labeled: [Crossing]) -> List<Label> {
+  var obstacles = Obstacles {
+    gaps: inspection.gaps_of(drawn.ropes),
+    crossings: drawn.diagram.crossings.map(crossing => drawn.course.place_of(crossing)),
+  }
+
+  for crossing in labeled {
+    label =
+      obstacles.fit(crossing.name, drawn.course.place_of(crossing), drawn.course.beside(crossing))
+    obstacles.labels.push(label)
+  }
+
+  obstacles.labels
+}
+
+// How far the labels stick out at either side of a picture that's this wide.
+pub fn overhang(labels: [Label], width: F64) -> F64 {
+  var most = 0.0
+  for label in labels {
+    most = max(most, (label.center.x - width / 2.0).abs() + label.half_size.x - width / 2.0)
+  }
+
+  most
+}
+
+// Tries the name centered on each spot, and then starting or ending there. Failing that, it tries
+// less of the name.
+fn Obstacles.fit(self, name: Str, crossing: Point, spots: [Point]) -> Label {
+  letters = name.char_list()
+  var length = letters.size
+  loop {
+    words: Text = if length == letters.size {
+      name
+    } else {
+      letters[..length - 1].map(c => "{c}").join("") + "…"
+    }
+
+    // The viewer chooses the font, so this is a guess.
+    half_size = vec2(0.35 * F64(unicode.display_width(words)), 0.45).scale(font_size)
+    slide = max(half_size.x - 0.35 * font_size, 0.0)
+    for shift in [0.0, slide, -slide] {
+      for spot in spots {
+        label = Label { words, center: spot + vec2(shift, 0.0), half_size }
+        if @leave_room_for(label, crossing) { return label }
+      }
+    }
+
+    if length <= shortest_name { return Label { words, center: spots[0], half_size } }
+    length = max(length * 3 / 4, shortest_name)
+  }
+}
+
+// The label has to be clear of the gaps and the other labels, and nearest to its own crossing.
+fn Obstacles.leave_room_for(self, label: Label, crossing: Point) -> Bool {
+  reach = label.distance_to(crossing) + rope_width / 2.0
+  @crossings.all(other => other == crossing or label.distance_to(other) > reach)
+    and @gaps.all(gap => not label.hides(gap))
+    and @labels.all(other => label.distance_to(other.center, other.half_size) > 2.0)
+}
+
+// The round ends of the cut rope fill the first and last parts of a gap.
+fn Label.hides(self, gap: Gap) -> Bool {
+  [0.2, 0.35, 0.5, 0.65, 0.8].any(
+    share => @distance_to(gap.from.mix(gap.to, share)) < rope_width / 2.0
+  )
+}
+
+// To a point, or to a box around it.
+fn Label.distance_to(self, center: Point, half_size: Point = Point.zero()) -> F64 {
+  ((center - @center).abs() - @half_size - half_size).max(Point.zero()).length()
+}
