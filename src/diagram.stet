@@ -24,7 +24,21 @@ pub data Diagram { rings: List<Ring>, crossings: List<Crossing> }
 
 // Gauss's linking number of two rings: half the sum of the signs of the crossings between them.
 pub fn Diagram.linking_number(self, a: Int, b: Int) -> Int {
+  claim result == handedness(@crossings, a, b) / 2
+
   @crossings.sum(crossing => crossing.sign_between(a, b)) / 2
+}
+
+// How many more of the crossings between two different rings are right-handed than left-handed.
+// This calls none of the code that it judges.
+pub spec fn handedness(crossings: [Crossing], a: Int, b: Int) -> Int {
+  crossings.count(crossing => joins(crossing, a, b) and crossing.hand is :right)
+    - crossings.count(crossing => joins(crossing, a, b) and crossing.hand is :left)
+}
+
+spec fn joins(crossing: Crossing, a: Int, b: Int) -> Bool {
+  (over, under) = (crossing.over.ring, crossing.under.ring)
+  over != under and min(over, under) == min(a, b) and max(over, under) == max(a, b)
 }
 
 // The crossing's sign if it's between the two different rings `a` and `b`, and otherwise 0.

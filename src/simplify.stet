@@ -1,5 +1,5 @@
 // Removes kinks and needless pairs of crossings, which are Reidemeister's first and second moves.
-import ./diagram { Crossing, Diagram }
+import ./diagram { Crossing, Diagram, handedness }
 import ./shadow { Piece, Region }
 
 // A region whose corners can all be removed. `piece` and `region` number it as `shadow.pieces`
@@ -19,6 +19,14 @@ pub fn stages(given: Diagram) -> List<Stage> {
   claim result.size > 0 and result[0].diagram == given
   claim every stage in result { stage.diagram.rings == given.rings }
   claim every stage in result { links_alike(stage.diagram, given) }
+  claim every stage in result {
+    every a: Int {
+      every b: Int {
+        stage.diagram.linking_number(a, b) == given.linking_number(a, b)
+      }
+    }
+  }
+
   claim every stage in result { has_no_new_crossings(stage.diagram, given) }
 
   var done = List<Stage>(), current = given
@@ -32,7 +40,9 @@ pub fn stages(given: Diagram) -> List<Stage> {
 
 spec fn links_alike(one: Diagram, other: Diagram) -> Bool {
   every a: Int {
-    every b: Int { one.linking_number(a, b) == other.linking_number(a, b) }
+    every b: Int {
+      handedness(one.crossings, a, b) == handedness(other.crossings, a, b)
+    }
   }
 }
 
