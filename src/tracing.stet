@@ -1,13 +1,14 @@
 // Follows a list's strands from crossing to crossing, to find its rings.
 import ./diagram { Crossing, Diagram, Pass, Ring }
-import ./listing { BadLine, Entry, Listing }
+import ./listing { Entry, Listing }
+import ./pairing
 
 // A ring's way through a crossing, which it enters by the end at `slot` of the crossing's line.
 data Visit { pass: Pass, slot: Int }
 
 // Each ring runs into the crossing at which it's first mentioned.
 pub fn trace_rings(list: Listing) -> Diagram {
-  other_ends = pair_ends(list)
+  other_ends = pairing.other_ends(list)
   var rings = List<Ring>()
 
   // Each crossing has two visits, one through its even slots and one through its odd ones.
@@ -43,40 +44,4 @@ fn crossing_of(entry: Entry, visits: [Visit?]) -> Crossing {
     under: under.pass,
     hand: if under.slot == (over.slot + 1) % 4 { :right } else { :left },
   }
-}
-
-// Numbers the ends in the order that they're listed, and returns the other end of each one's
-// strand.
-fn pair_ends(list: Listing) -> List<Int> {
-  var ends_of = Map<Text, List<Int>>()
-  for index, entry in list.entries {
-    for slot, strand in entry.ends {
-      edit ends = ends_of.get_or_insert(strand, [])
-      if ends.size == 2 {
-        fail BadLine { line: entry.line, mistake: :overused_strand(strand) }
-      }
-
-      ends.push(4 * index + slot)
-    }
-  }
-
-  var plain = Set<Text>()
-  for ring in list.plain_rings {
-    if ends_of.has(ring.strand) or plain.has(ring.strand) {
-      fail BadLine { line: ring.line, mistake: :ring_name_taken(ring.strand) }
-    }
-
-    plain.add(ring.strand)
-  }
-
-  var other_ends = List.filled(4 * list.entries.size, 0)
-  for strand, ends in ends_of {
-    [first, second] = ends
-      else fail BadLine { line: list.entries[ends[0] / 4].line, mistake: :loose_end(strand) }
-
-    other_ends[first] = second
-    other_ends[second] = first
-  }
-
-  other_ends
 }

@@ -1,3 +1,4 @@
+import ./listing { BadLine }
 import ./samples { diagram_of }
 
 test "the trefoil is one ring, with three right-handed crossings" {
