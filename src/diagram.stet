@@ -20,7 +20,40 @@ pub table Hand | sign: Int {
 }
 
 pub data Crossing { name: Text, over: Pass, under: Pass, hand: Hand }
-pub data Diagram { rings: List<Ring>, crossings: List<Crossing> }
+
+pub type Diagram { pub readonly rings: List<Ring>, pub readonly crossings: List<Crossing> }
+  claim passes_differ(@crossings) and are_on_rings(@crossings, @rings.size)
+
+// No two crossings are at the same place on a ring.
+pub spec fn passes_differ(crossings: [Crossing]) -> Bool {
+  every i, a in crossings {
+    every j, b in crossings {
+      a.over != b.under and (i == j or (a.over != b.over and a.under != b.under))
+    }
+  }
+}
+
+pub spec fn are_on_rings(crossings: [Crossing], count: Int) -> Bool {
+  every crossing in crossings { crossing.over.ring < count and crossing.under.ring < count }
+}
+
+pub spec fn has_pass(crossings: [Crossing], ring: Int, position: Int) -> Bool {
+  any crossing in crossings {
+    (crossing.over.ring == ring and crossing.over.position == position)
+      or (crossing.under.ring == ring and crossing.under.position == position)
+  }
+}
+
+pub fn Diagram.new(take rings: List<Ring>, take crossings: List<Crossing>) -> Diagram {
+  proved require passes_differ(crossings) and are_on_rings(crossings, rings.size)
+
+  Diagram { rings, crossings }
+}
+
+pub fn Diagram.remove(edit self, crossing: Crossing) {
+  index = @crossings.find(crossing) else panic("the crossing is in the diagram")
+  _ = @crossings.remove(index)
+}
 
 // Gauss's linking number of two rings: half the sum of the signs of the crossings between them.
 pub fn Diagram.linking_number(self, a: Int, b: Int) -> Int {

@@ -69,6 +69,5 @@ test "rejects crossings that come in the wrong order" {
     hand: if i % 2 == 0 { :left } else { :right },
   })
 
-  expect shows([oval, below], Diagram { rings: List.filled(2, Ring { strands: [] }), crossings })
-    == is_right
+  expect shows([oval, below], Diagram(List.filled(2, Ring { strands: [] }), crossings)) == is_right
 }

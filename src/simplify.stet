@@ -90,11 +90,6 @@ fn untwist(edit diagram: Diagram, twist: Twist) {
   claim diagram.rings == old diagram.rings
   claim links_alike(diagram, old diagram) and has_no_new_crossings(diagram, old diagram)
 
-  remove_crossing(edit diagram, twist.corners[0])
-  if twist.corners is [_, second] { remove_crossing(edit diagram, second) }
-}
-
-fn remove_crossing(edit diagram: Diagram, crossing: Crossing) {
-  index = diagram.crossings.find(crossing) else panic("a twist's corners are in its diagram")
-  _ = diagram.crossings.remove(index)
+  diagram.remove(twist.corners[0])
+  if twist.corners is [_, second] { diagram.remove(second) }
 }

@@ -1,47 +1,99 @@
 // Follows a list's strands from crossing to crossing, to find its rings.
-import ./diagram { Crossing, Diagram, Pass, Ring }
+import ./diagram { Crossing, Diagram, Hand, Pass, Ring, has_pass }
 import ./listing { Entry, Listing }
-import ./pairing
-
-// A ring's way through a crossing, which it enters by the end at `slot` of the crossing's line.
-data Visit { pass: Pass, slot: Int }
+import ./pairing { are_partners, has_two_ends_each, plain_rings_are_apart, strand_at }
+import ./routes { across, is_closed, is_entered, is_index, is_used, opposite }
 
 // Each ring runs into the crossing at which it's first mentioned.
 pub fn trace_rings(list: Listing) -> Diagram {
-  other_ends = pairing.other_ends(list)
-  var rings = List<Ring>()
+  claim succeeds == (has_two_ends_each(list) and plain_rings_are_apart(list))
+  claim if succeeds { has_listed_crossings(result.rings, result.crossings, list) }
+  claim if succeeds { has_listed_rings(result.rings, result.crossings, list) }
 
-  // Each crossing has two visits, one through its even slots and one through its odd ones.
-  var visits = List<Visit?>.filled(2 * list.entries.size, none)
-  for start in 0..other_ends.size {
-    var end = start, strands = List<Text>()
-    while visits[end / 4 * 2 + end % 2] is none {
-      (crossing, slot) = (end / 4, end % 4)
-      pass = Pass { ring: rings.size, position: strands.size }
-      visits[2 * crossing + slot % 2] = Visit { pass, slot }
-      exit = (slot + 2) % 4
-      strands.push(list.entries[crossing].ends[exit])
-      end = other_ends[4 * crossing + exit]
+  others = pairing.other_ends(list)
+  traced = routes.follow(others)
+  var rings = traced.routes.map(route => ring_along(list, route))
+  rings.append(list.plain_rings.map(ring => Ring { strands: [ring.strand] }))
+  prove every end in 0..others.size {
+    if traced.entered[end] is some(pass) {
+      runs_through(rings, pass, strand_at(list, end), strand_at(list, across(end)))
     }
-
-    if not strands.is_empty() { rings.push(Ring { strands }) }
   }
 
-  for ring in list.plain_rings { rings.push(Ring { strands: [ring.strand] }) }
-  crossings =
-    List.filled_by(list.entries.size, i => crossing_of(list.entries[i], visits[2 * i..2 * i + 2]))
-  Diagram { rings, crossings }
+  crossings = crossings_of(list, traced.entered)
+  prove every ring, route in traced.routes {
+    every position, end in route { has_pass(crossings, ring, position) }
+  } by {
+    prove traced.entered[end] == crossings[end / 4].over
+      or traced.entered[end] == crossings[end / 4].under
+  }
+
+  Diagram(rings, crossings)
 }
 
-fn crossing_of(entry: Entry, visits: [Visit?]) -> Crossing {
-  (some(over), some(under)) = (visits[entry.top], visits[1 - entry.top]) else {
-    panic("every end has been traced")
-  }
+// There's a crossing for each line. Around it, the rings' strands come in the line's order, and the
+// starred rope is on top.
+spec fn has_listed_crossings(rings: [Ring], crossings: [Crossing], list: Listing) -> Bool {
+  crossings.size == list.entries.size
+    and every i, crossing in crossings { is_as_listed(rings, crossing, list.entries[i]) }
+}
 
-  Crossing {
-    name: entry.name,
-    over: over.pass,
-    under: under.pass,
-    hand: if under.slot == (over.slot + 1) % 4 { :right } else { :left },
+spec fn is_as_listed(rings: [Ring], crossing: Crossing, entry: Entry) -> Bool {
+  crossing.name == entry.name
+    and (has_ends_from(rings, crossing, entry, 1 - entry.top)
+      or has_ends_from(rings, crossing, entry, 3 - entry.top))
+}
+
+// The lower rope comes in at `slot`. Looking along it, the line's next end is on the right.
+spec fn has_ends_from(rings: [Ring], crossing: Crossing, entry: Entry, slot: Int) -> Bool {
+  (behind, ahead) = (entry.ends[slot % 4], entry.ends[(slot + 2) % 4])
+  (right, left) = (entry.ends[(slot + 1) % 4], entry.ends[(slot + 3) % 4])
+  runs_through(rings, crossing.under, behind.bytes, ahead.bytes) and match crossing.hand {
+    :right => runs_through(rings, crossing.over, left.bytes, right.bytes)
+    :left => runs_through(rings, crossing.over, right.bytes, left.bytes)
   }
+}
+
+// At this pass, its ring goes from the one strand to the other.
+spec fn runs_through(rings: [Ring], pass: Pass, from: [u8], to: [u8]) -> Bool {
+  rings.get(pass.ring) is some(ring)
+    and pass.position < ring.strands.size
+    and ring.strands[pass.position].bytes == to
+    and ring.strands[
+      if pass.position == 0 { ring.strands.size - 1 } else { pass.position - 1 }
+    ].bytes == from
+}
+
+// The plain rings come last, and cross nothing. Each other ring has a pass before every strand.
+spec fn has_listed_rings(rings: [Ring], crossings: [Crossing], list: Listing) -> Bool {
+  traced = rings.size - list.plain_rings.size
+  traced >= 0
+    and (every i, plain in list.plain_rings { rings[traced + i].strands == [plain.strand] })
+    and (every crossing in crossings {
+      crossing.over.ring < traced and crossing.under.ring < traced
+    })
+    and every ring in 0..traced {
+      rings[ring].strands.size > 0
+        and every position in 0..rings[ring].strands.size { has_pass(crossings, ring, position) }
+    }
+}
+
+fn ring_along(list: Listing, route: [Int]) -> Ring {
+  Ring { strands: route.map(end => list.entries[end / 4].ends[opposite(end) % 4]) }
+}
+
+fn crossings_of(list: Listing, entered: [Pass?]) -> List<Crossing> {
+  List.filled_by(list.entries.size, i => {
+    entry = list.entries[i]
+    (over_end, over) = entrance(entered, 4 * i + entry.top)
+    (under_end, under) = entrance(entered, 4 * i + 1 - entry.top)
+    hand: Hand = if under_end % 4 == (over_end + 1) % 4 { :right } else { :left }
+    Crossing { name: entry.name, over, under, hand }
+  })
+}
+
+// Which of this end and its opposite the rope comes in by, and its pass there.
+fn entrance(entered: [Pass?], end: Int) -> (Int, Pass) {
+  if entered[end] is some(pass) { return (end, pass) }
+  (opposite(end), entered[opposite(end)] else panic("every end has been traced"))
 }
