@@ -2,8 +2,8 @@
 //
 // The ends of crossing number c are numbered 4c to 4c + 3, counterclockwise from the one by which
 // the lower rope comes in. So the odd ends are on top.
-import graph
 import ./diagram { Crossing, Diagram, Pass }
+import ./grouping
 
 pub fn crossing_at(end: Int) -> Int { end / 4 }
 pub fn is_on_top(end: Int) -> Bool { end % 2 == 1 }
@@ -26,13 +26,7 @@ pub type Piece {
 
 // Plain rings aren't in any piece.
 pub fn pieces(diagram: Diagram) -> List<Piece> {
-  var joined = graph.UnionFind.new(), groups = Map<Int, List<Crossing>>()
-  for crossing in diagram.crossings { _ = joined.union(crossing.over.ring, crossing.under.ring) }
-  for crossing in diagram.crossings {
-    groups.get_or_insert(joined.find(crossing.over.ring), []).push(crossing)
-  }
-
-  groups.values().map(crossings => {
+  grouping.groups(diagram).map(crossings => {
     strands = strands_between(crossings)
     Piece { crossings, regions: trace_regions(strands), strands }
   })
