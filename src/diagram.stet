@@ -44,6 +44,19 @@ pub spec fn has_pass(crossings: [Crossing], ring: Int, position: Int) -> Bool {
   }
 }
 
+// Going along its ring from one pass, the next is the other. A ring's only pass follows itself.
+pub spec fn follows(crossings: [Crossing], from: Pass, to: Pass) -> Bool {
+  from.ring == to.ring and every crossing in crossings {
+    not lies_between(crossing.over, from, to) and not lies_between(crossing.under, from, to)
+  }
+}
+
+pub spec fn lies_between(pass: Pass, from: Pass, to: Pass) -> Bool {
+  (is_after, is_before) = (from.position < pass.position, pass.position < to.position)
+  pass.ring == from.ring
+    and if from.position < to.position { is_after and is_before } else { is_after or is_before }
+}
+
 pub fn Diagram.new(take rings: List<Ring>, take crossings: List<Crossing>) -> Diagram {
   proved require passes_differ(crossings) and are_on_rings(crossings, rings.size)
 

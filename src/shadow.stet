@@ -2,7 +2,7 @@
 //
 // The ends of crossing number c are numbered 4c to 4c + 3, counterclockwise from the one by which
 // the lower rope comes in. So the odd ends are on top.
-import ./diagram { Crossing, Diagram, Pass }
+import ./diagram { Crossing, Diagram, Pass, follows, lies_between, passes_differ }
 import ./grouping
 
 pub fn crossing_at(end: Int) -> Int { end / 4 }
@@ -13,6 +13,45 @@ pub fn turned(end: Int, quarters: Int) -> Int { end - end % 4 + (end + quarters)
 
 // A stretch of rope between crossings, which runs from the end `from` to the end `to`.
 pub data Strand { ring: Size, position: Size, from: Int, to: Int }
+
+// The pass that the rope with this end makes through its crossing.
+pub spec fn pass_at(crossings: [Crossing], end: Int) -> Pass {
+  crossing = crossings.get(end / 4) else return Pass { ring: 0, position: 0 }
+  if end % 2 == 1 { crossing.over } else { crossing.under }
+}
+
+// Whether the rope leaves its crossing by this end.
+pub spec fn is_exit(crossings: [Crossing], end: Int) -> Bool {
+  0 <= end < 4 * crossings.size
+    and (end % 4 == 2 or end % 4 == if crossings[end / 4].hand is :right { 1 } else { 3 })
+}
+
+// The rope that leaves by one end comes in by the other, and crosses nothing on the way.
+pub spec fn leads_to(crossings: [Crossing], from: Int, to: Int) -> Bool {
+  is_exit(crossings, from)
+    and 0 <= to < 4 * crossings.size
+    and not is_exit(crossings, to)
+    and follows(crossings, pass_at(crossings, from), pass_at(crossings, to))
+}
+
+spec fn is_strand(strand: Strand, crossings: [Crossing]) -> Bool {
+  pass = pass_at(crossings, strand.from)
+  leads_to(crossings, strand.from, strand.to)
+    and strand.ring == pass.ring
+    and strand.position == pass.position
+}
+
+// One strand leaves by each exit.
+spec fn are_strands(strands: [Strand], crossings: [Crossing]) -> Bool {
+  strands.size == 2 * crossings.size
+    and (every strand in strands { is_strand(strand, crossings) })
+    and strands.all_distinct(strand => strand.from)
+    and every end in 0..4 * crossings.size {
+      if is_exit(crossings, end) {
+        any strand in strands { strand.from == end }
+      }
+    }
+}
 
 // A walk around a region, with the region on its left, leaves its corners by these ends in turn.
 pub data Region { ends: List<Int> }
@@ -53,8 +92,65 @@ pub fn refuse_unless_flat(diagram: Diagram) {
 data Exit { pass: Pass, end: Int }
 
 fn strands_between(crossings: [Crossing]) -> List<Strand> {
-  var exits = List<Exit>(), strands = List<Strand>()
+  proved require passes_differ(crossings)
+  claim are_strands(result, crossings)
+
+  exits = sorted_exits(crossings)
+  var strands = List<Strand>(), first = 0
+  for i, exit in exits {
+    invariant strands.size == i and 0 <= first <= i
+    invariant every k in 0..first { i == exits.size or exits[k].pass.ring < exits[i].pass.ring }
+    invariant i == exits.size or exits[first].pass.ring == exits[i].pass.ring
+    invariant every k, strand in strands {
+      is_strand(strand, crossings) and strand.from == exits[k].end
+    }
+
+    is_last_on_ring = i + 1 == exits.size or exits[i + 1].pass.ring != exit.pass.ring
+    next = exits[if is_last_on_ring { first } else { i + 1 }]
+    prove every other in exits { not lies_between(other.pass, exit.pass, next.pass) }
+    prove follows(crossings, exit.pass, next.pass)
+    to = turned(next.end, 2)
+    prove leads_to(crossings, exit.end, to)
+    strands.push(Strand { ring: exit.pass.ring, position: exit.pass.position, from: exit.end, to })
+    if is_last_on_ring { first = i + 1 }
+  }
+
+  strands
+}
+
+// Ring by ring, in the order that each ring runs.
+fn sorted_exits(crossings: [Crossing]) -> List<Exit> {
+  proved require passes_differ(crossings)
+  claim result.size == 2 * crossings.size
+  claim every exit in result {
+    is_exit(crossings, exit.end) and exit.pass == pass_at(crossings, exit.end)
+  }
+
+  claim every end in 0..4 * crossings.size {
+    if is_exit(crossings, end) {
+      any exit in result { exit.end == end }
+    }
+  }
+
+  claim every crossing in crossings {
+    (any exit in result { exit.pass == crossing.over })
+      and any exit in result { exit.pass == crossing.under }
+  }
+
+  claim every j in 0..result.size {
+    every i in 0..j { is_earlier(result[i].pass, result[j].pass) }
+  }
+
+  var exits = List<Exit>()
   for index, crossing in crossings {
+    invariant exits.size == 2 * index
+    invariant every k, exit in exits {
+      is_exit(crossings, exit.end)
+        and exit.pass == pass_at(crossings, exit.end)
+        and exit.end / 4 == k / 2
+        and exit.end % 2 == k % 2
+    }
+
     exits.push(Exit { pass: crossing.under, end: 4 * index + 2 })
     exits.push(Exit {
       pass: crossing.over,
@@ -62,20 +158,22 @@ fn strands_between(crossings: [Crossing]) -> List<Strand> {
     })
   }
 
-  exits.sort_by(exit => (exit.pass.ring, exit.pass.position))
-  for ring in exits.chunks_by(exit => exit.pass.ring) {
-    for i, exit in ring {
-      to = turned(ring[(i + 1) % ring.size].end, 2)
-      strands.push(Strand {
-        ring: exit.pass.ring,
-        position: exit.pass.position,
-        from: exit.end,
-        to,
-      })
-    }
+  prove every end in 0..4 * crossings.size {
+    if is_exit(crossings, end) { exits[end / 4 * 2 + end % 2].end == end }
   }
 
-  strands
+  prove every i, crossing in crossings {
+    exits[2 * i].pass == crossing.under and exits[2 * i + 1].pass == crossing.over
+  }
+
+  prove exits.all_distinct(exit => exit.pass)
+  exits.sort_by(exit => (exit.pass.ring, exit.pass.position))
+  prove exits.all_distinct(exit => exit.pass)
+  exits
+}
+
+spec fn is_earlier(a: Pass, b: Pass) -> Bool {
+  a.ring < b.ring or (a.ring == b.ring and a.position < b.position)
 }
 
 // Walks along the strands, turning left at every crossing.
