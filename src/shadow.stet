@@ -2,6 +2,7 @@
 //
 // The ends of crossing number c are numbered 4c to 4c + 3, counterclockwise from the one by which
 // the lower rope comes in. So the odd ends are on top.
+import ./cycles
 import ./diagram { Crossing, Diagram, Pass, follows, lies_between, passes_differ }
 import ./grouping
 
@@ -10,6 +11,10 @@ pub fn is_on_top(end: Int) -> Bool { end % 2 == 1 }
 
 // The end that lies `quarters` quarter turns counterclockwise around the same crossing.
 pub fn turned(end: Int, quarters: Int) -> Int { end - end % 4 + (end + quarters) % 4 }
+
+spec fn facing(end: Int) -> Int {
+  if end % 4 < 2 { end + 2 } else { end - 2 }
+}
 
 // A stretch of rope between crossings, which runs from the end `from` to the end `to`.
 pub data Strand { ring: Size, position: Size, from: Int, to: Int }
@@ -41,20 +46,38 @@ spec fn is_strand(strand: Strand, crossings: [Crossing]) -> Bool {
     and strand.position == pass.position
 }
 
-// One strand leaves by each exit.
+// Every end is on one strand.
 spec fn are_strands(strands: [Strand], crossings: [Crossing]) -> Bool {
   strands.size == 2 * crossings.size
     and (every strand in strands { is_strand(strand, crossings) })
     and strands.all_distinct(strand => strand.from)
     and every end in 0..4 * crossings.size {
-      if is_exit(crossings, end) {
-        any strand in strands { strand.from == end }
-      }
+      any strand in strands { strand.from == end or strand.to == end }
     }
 }
 
 // A walk around a region, with the region on its left, leaves its corners by these ends in turn.
 pub data Region { ends: List<Int> }
+
+// After leaving by one end, a left turn at the next crossing leaves by the other.
+pub spec fn turns_left(crossings: [Crossing], end: Int, next: Int) -> Bool {
+  arrival = if next % 4 == 3 { next - 3 } else { next + 1 }
+  next >= 0 and (leads_to(crossings, end, arrival) or leads_to(crossings, arrival, end))
+}
+
+pub spec fn is_region(region: Region, crossings: [Crossing]) -> Bool {
+  region.ends.size > 0
+    and (every i in 1..region.ends.size {
+      turns_left(crossings, region.ends[i - 1], region.ends[i])
+    })
+    and turns_left(crossings, region.ends[region.ends.size - 1], region.ends[0])
+}
+
+// These are all of the regions, each once.
+pub spec fn are_regions(regions: [Region], crossings: [Crossing]) -> Bool {
+  (every region in regions { is_region(region, crossings) })
+    and cycles.has_each_once(regions.map(region => region.ends), 4 * crossings.size)
+}
 
 // A part of a diagram that hangs together, and that no other part crosses.
 pub type Piece {
@@ -62,13 +85,24 @@ pub type Piece {
   pub readonly strands: List<Strand>,  // ring by ring, in the order that each ring runs
   pub readonly regions: List<Region>,
 }
+  claim are_strands(@strands, @crossings) and are_regions(@regions, @crossings)
 
 // Plain rings aren't in any piece.
 pub fn pieces(diagram: Diagram) -> List<Piece> {
-  grouping.groups(diagram).map(crossings => {
-    strands = strands_between(crossings)
-    Piece { crossings, regions: trace_regions(strands), strands }
-  })
+  claim grouping.are_groups(result.map(piece => piece.crossings), diagram.crossings)
+
+  groups = grouping.groups(diagram)
+  found = groups.map(crossings => Piece(crossings))
+  prove found.map(piece => piece.crossings) == groups
+  found
+}
+
+fn Piece.new(crossings: [Crossing]) -> Piece {
+  proved require passes_differ(crossings)
+  claim result.crossings == crossings
+
+  strands = strands_between(crossings)
+  Piece { crossings: copy crossings, regions: trace_regions(crossings, strands), strands }
 }
 
 // By Euler's formula, a piece has this many regions if it lies flat, and fewer if it can't.
@@ -83,7 +117,16 @@ pub fn NotFlat.message(self) -> Text {
     + "{@piece.regions_when_flat()}. Check that each crossing's ends are in counterclockwise order"
 }
 
+// Euler's formula, for each connected part.
+pub spec fn are_flat(found: [Piece]) -> Bool {
+  every piece in found {
+    piece.crossings.size - piece.strands.size + piece.regions.size == 2
+  }
+}
+
 pub fn refuse_unless_flat(diagram: Diagram) {
+  claim succeeds == are_flat(pieces(diagram))
+
   for piece in pieces(diagram) {
     if not piece.is_flat() { fail NotFlat { piece } }
   }
@@ -105,6 +148,10 @@ fn strands_between(crossings: [Crossing]) -> List<Strand> {
       is_strand(strand, crossings) and strand.from == exits[k].end
     }
 
+    invariant every k in 0..min(i + 1, exits.size) {
+      k == first or any strand in strands { strand.to == facing(exits[k].end) }
+    }
+
     is_last_on_ring = i + 1 == exits.size or exits[i + 1].pass.ring != exit.pass.ring
     next = exits[if is_last_on_ring { first } else { i + 1 }]
     prove every other in exits { not lies_between(other.pass, exit.pass, next.pass) }
@@ -113,6 +160,14 @@ fn strands_between(crossings: [Crossing]) -> List<Strand> {
     prove leads_to(crossings, exit.end, to)
     strands.push(Strand { ring: exit.pass.ring, position: exit.pass.position, from: exit.end, to })
     if is_last_on_ring { first = i + 1 }
+  }
+
+  prove every end in 0..4 * crossings.size {
+    if not is_exit(crossings, end) {
+      any strand in strands { strand.to == end }
+    }
+  } by {
+    prove is_exit(crossings, facing(end)) and facing(facing(end)) == end
   }
 
   strands
@@ -177,24 +232,36 @@ spec fn is_earlier(a: Pass, b: Pass) -> Bool {
 }
 
 // Walks along the strands, turning left at every crossing.
-fn trace_regions(strands: [Strand]) -> List<Region> {
-  var next = List.filled(2 * strands.size, 0)
-  for strand in strands {
+fn trace_regions(crossings: [Crossing], strands: [Strand]) -> List<Region> {
+  proved require passes_differ(crossings) and are_strands(strands, crossings)
+  claim are_regions(result, crossings)
+
+  var next = List.filled(4 * crossings.size, 0)
+  for at, strand in strands {
+    invariant next.size == 4 * crossings.size
+    invariant every done in strands[..at] {
+      turns_left(crossings, done.from, next[done.from])
+        and turns_left(crossings, done.to, next[done.to])
+    }
+
     next[strand.from] = turned(strand.to, 3)
     next[strand.to] = turned(strand.from, 3)
   }
 
-  var is_walked = List.filled(next.size, false), regions = List<Region>()
-  for start in 0..next.size {
-    var end = start, ends = List<Int>()
-    while not is_walked[end] {
-      is_walked[end] = true
-      ends.push(end)
-      end = next[end]
+  prove every end in 0..next.size { turns_left(crossings, end, next[end]) }
+  prove every a in 0..next.size {
+    every b in 0..next.size {
+      if next[a] == next[b] { a == b }
     }
-
-    if not ends.is_empty() { regions.push(Region { ends }) }
+  } by {
+    one_way_in(crossings, a, b, next[a])
   }
 
-  regions
+  cycles.of(next).map(ends => Region { ends })
+}
+
+// An end is joined to only one other.
+proof fn one_way_in(crossings: [Crossing], a: Int, b: Int, next: Int) {
+  require passes_differ(crossings)
+  claim if turns_left(crossings, a, next) and turns_left(crossings, b, next) { a == b }
 }
