@@ -81,6 +81,10 @@ fn Listing.add_line(edit self, line: Int, content: Str, edit crossing_names: Set
 }
 
 fn parse_entry(line: Int, name: Str, text: Str) -> Entry {
+  claim if succeeds {
+    result.name == name and has_ends_of(result, text.word_list())
+  }
+
   words = text.words().list()
   if words.size != 4 { fail Mistake.not_four_ends(words.size) }
   ends = words.map(word => parse_name(word.trim_suffix("*")))
@@ -93,6 +97,16 @@ fn parse_entry(line: Int, name: Str, text: Str) -> Entry {
   }
 
   Entry { line, name, ends, top }
+}
+
+// The ends are the words in order, less their stars, and just the top rope has any.
+spec fn has_ends_of(entry: Entry, words: [List<u8>]) -> Bool {
+  words.size == 4
+    and (every slot in 0..4 {
+      words[slot] == entry.ends[slot].bytes
+        or (slot % 2 == entry.top and words[slot] == entry.ends[slot].bytes + ['*'])
+    })
+    and any slot in 0..4 { words[slot] != entry.ends[slot].bytes }
 }
 
 const not_in_names = ascii_set("*: \t")

@@ -18,6 +18,15 @@ data Options {
 
 Options is cli.Cli { file as "FILE", out as "-o --out", show as "--show" }
 
+// What's drawn is the diagram of the list that was read, and only once it's known to lie flat.
+claim before sheet.render(given, _) {
+  shadow.refuse_unless_flat(given) returned _
+    and any listing.parse(_) returned list { tracing.trace_rings(list) returned given }
+}
+
+// So a list that's refused leaves no output.
+claim before io.save_or_print(_, _) { sheet.render returned _ }
+
 fn run(options: Options) {
   if options.file?.path() is some(source) and options.out?.path() is some(target) {
     if io.is_same_file(source, target) { fail WouldOverwriteList {} }
