@@ -1,6 +1,8 @@
 // Removes kinks and needless pairs of crossings, which are Reidemeister's first and second moves.
 import ./diagram { Crossing, Diagram, handedness }
-import ./shadow { Piece, Region }
+import ./grouping { is_group }
+import ./moves { is_move }
+import ./shadow { Piece, Region, is_region }
 
 // A region whose corners can all be removed. `piece` and `region` number it as `shadow.pieces`
 // does.
@@ -29,6 +31,12 @@ pub fn stages(given: Diagram) -> List<Stage> {
 
   claim every stage in result { has_no_new_crossings(stage.diagram, given) }
 
+  // Each step takes out real kinks and needless pairs, and nothing else.
+  claim every stage in result { are_moves(stage.twists, stage.diagram) }
+  claim every i in 1..result.size {
+    lacks_just(result[i].diagram, result[i - 1].diagram, result[i - 1].twists)
+  }
+
   var done = List<Stage>(), current = given
   loop {
     twists = find_twists(current)
@@ -50,6 +58,26 @@ spec fn has_no_new_crossings(after: Diagram, before: Diagram) -> Bool {
   every crossing in after.crossings { before.crossings.has(crossing) }
 }
 
+// Each twist is a move in the diagram, and no two share a crossing.
+spec fn are_moves(twists: [Twist], diagram: Diagram) -> Bool {
+  every i, twist in twists {
+    is_move(diagram.crossings, twist.corners) and every j in 0..i {
+      every corner in twist.corners { not twists[j].corners.has(corner) }
+    }
+  }
+}
+
+spec fn is_removed(crossing: Crossing, twists: [Twist]) -> Bool {
+  any twist in twists { twist.corners.has(crossing) }
+}
+
+spec fn lacks_just(after: Diagram, before: Diagram, twists: [Twist]) -> Bool {
+  every crossing: Crossing {
+    after.crossings.has(crossing)
+      == (before.crossings.has(crossing) and not is_removed(crossing, twists))
+  }
+}
+
 // A region with one corner is a kink. One with two can be pulled apart if the same rope is on top
 // at both, which gives them opposite hands. If they have the same hand, the ropes are hooked.
 fn are_needless(corners: [Crossing]) -> Bool {
@@ -62,11 +90,22 @@ fn are_needless(corners: [Crossing]) -> Bool {
 
 // Finds twists that share no crossing, so that one step can remove them all.
 fn find_twists(diagram: Diagram) -> List<Twist> {
+  claim are_moves(result, diagram)
+
   var twists = List<Twist>(), taken = Set<Crossing>()
   for piece_number, piece in shadow.pieces(diagram) {
+    invariant are_moves(twists, diagram)
+    invariant every crossing: Crossing { taken.has(crossing) == is_removed(crossing, twists) }
+
+    prove is_group(piece.crossings, diagram.crossings)
     for region_number, region in piece.regions {
+      invariant are_moves(twists, diagram)
+      invariant every crossing: Crossing { taken.has(crossing) == is_removed(crossing, twists) }
+
       corners = corners_of(piece, region)
       if not are_needless(corners) or corners.any(corner => taken.has(corner)) { continue }
+      proof needless_region_is_move(piece.crossings, region, corners)
+      proof move_in_piece_is_move(piece.crossings, diagram.crossings, corners)
       taken.extend(corners)
       twists.push(Twist { piece: piece_number, region: region_number, corners })
     }
@@ -76,17 +115,54 @@ fn find_twists(diagram: Diagram) -> List<Twist> {
 }
 
 fn corners_of(piece: Piece, region: Region) -> List<Crossing> {
+  proved require is_region(region, piece.crossings)
+  claim are_corners(result, region, piece.crossings)
+
   region.ends.map(end => piece.crossings[shadow.crossing_at(end)])
 }
 
+spec fn are_corners(corners: [Crossing], region: Region, crossings: [Crossing]) -> Bool {
+  corners.size == region.ends.size and every i, end in region.ends {
+    0 <= end < 4 * crossings.size and corners[i] == crossings[end / 4]
+  }
+}
+
+proof fn needless_region_is_move(crossings: [Crossing], region: Region, corners: [Crossing]) {
+  require is_region(region, crossings) and are_corners(corners, region, crossings)
+  require corners.size == 1 or corners is [a, b] and a.hand != b.hand
+  claim is_move(crossings, corners)
+
+  prove shadow.turns_left(crossings, region.ends[0], region.ends[corners.size - 1])
+  prove shadow.turns_left(crossings, region.ends[corners.size - 1], region.ends[0])
+}
+
+// No other piece crosses this one's rings.
+proof fn move_in_piece_is_move(piece: [Crossing], all: [Crossing], corners: [Crossing]) {
+  require is_group(piece, all) and is_move(piece, corners)
+  claim is_move(all, corners)
+}
+
 fn untwist_all(edit diagram: Diagram, twists: [Twist]) {
+  proved require are_moves(twists, diagram)
+  claim lacks_just(diagram, old diagram, twists)
   claim diagram.rings == old diagram.rings
   claim links_alike(diagram, old diagram) and has_no_new_crossings(diagram, old diagram)
 
-  for twist in twists { untwist(edit diagram, twist) }
+  for at, twist in twists {
+    invariant lacks_just(diagram, old diagram, twists[..at])
+
+    untwist(edit diagram, twist)
+  }
 }
 
 fn untwist(edit diagram: Diagram, twist: Twist) {
+  // It's still a move when its turn comes, after the step's earlier twists have gone.
+  proved require is_move(diagram.crossings, twist.corners)
+  claim every crossing: Crossing {
+    diagram.crossings.has(crossing)
+      == ((old diagram).crossings.has(crossing) and not twist.corners.has(crossing))
+  }
+
   claim diagram.rings == old diagram.rings
   claim links_alike(diagram, old diagram) and has_no_new_crossings(diagram, old diagram)
 
