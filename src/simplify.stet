@@ -1,7 +1,7 @@
 // Removes kinks and needless pairs of crossings, which are Reidemeister's first and second moves.
-import ./diagram { Crossing, Diagram, handedness }
+import ./diagram { Crossing, Diagram, follows, handedness, passes_differ }
 import ./grouping { is_group }
-import ./moves { is_move }
+import ./moves { is_kink, is_move, is_needless_pair }
 import ./shadow { Piece, Region, is_region }
 
 // A region whose corners can all be removed. `piece` and `region` number it as `shadow.pieces`
@@ -37,6 +37,11 @@ pub fn stages(given: Diagram) -> List<Stage> {
     lacks_just(result[i].diagram, result[i - 1].diagram, result[i - 1].twists)
   }
 
+  // Each step takes out all that it can, and they go on until nothing is left to take.
+  claim every stage in result { leaves_no_move(stage.twists, stage.diagram.crossings) }
+  claim every i, stage in result { stage.twists.is_empty() == (i == result.size - 1) }
+  claim has_no_move(result[result.size - 1].diagram.crossings)
+
   var done = List<Stage>(), current = given
   loop {
     twists = find_twists(current)
@@ -67,6 +72,25 @@ spec fn are_moves(twists: [Twist], diagram: Diagram) -> Bool {
   }
 }
 
+// Any kink or pair that isn't one of the twists shares a crossing with one.
+spec fn leaves_no_move(twists: [Twist], crossings: [Crossing]) -> Bool {
+  every a in crossings {
+    every b in crossings {
+      if form_a_move(crossings, a, b) { is_removed(a, twists) or is_removed(b, twists) }
+    }
+  }
+}
+
+spec fn form_a_move(crossings: [Crossing], a: Crossing, b: Crossing) -> Bool {
+  if a == b { is_kink(crossings, a) } else { is_needless_pair(crossings, a, b) }
+}
+
+spec fn has_no_move(crossings: [Crossing]) -> Bool {
+  every a in crossings {
+    not is_kink(crossings, a) and every b in crossings { not is_needless_pair(crossings, a, b) }
+  }
+}
+
 spec fn is_removed(crossing: Crossing, twists: [Twist]) -> Bool {
   any twist in twists { twist.corners.has(crossing) }
 }
@@ -90,17 +114,26 @@ fn are_needless(corners: [Crossing]) -> Bool {
 
 // Finds twists that share no crossing, so that one step can remove them all.
 fn find_twists(diagram: Diagram) -> List<Twist> {
-  claim are_moves(result, diagram)
+  claim are_moves(result, diagram) and leaves_no_move(result, diagram.crossings)
 
+  pieces = shadow.pieces(diagram)
   var twists = List<Twist>(), taken = Set<Crossing>()
-  for piece_number, piece in shadow.pieces(diagram) {
+  for piece_number, piece in pieces {
     invariant are_moves(twists, diagram)
     invariant every crossing: Crossing { taken.has(crossing) == is_removed(crossing, twists) }
+    invariant every done in pieces[..piece_number] {
+      are_spent(done.regions, done.crossings, taken)
+    }
 
     prove is_group(piece.crossings, diagram.crossings)
     for region_number, region in piece.regions {
       invariant are_moves(twists, diagram)
       invariant every crossing: Crossing { taken.has(crossing) == is_removed(crossing, twists) }
+      invariant every done in pieces[..piece_number] {
+        are_spent(done.regions, done.crossings, taken)
+      }
+
+      invariant are_spent(piece.regions[..region_number], piece.crossings, taken)
 
       corners = corners_of(piece, region)
       if not are_needless(corners) or corners.any(corner => taken.has(corner)) { continue }
@@ -111,6 +144,7 @@ fn find_twists(diagram: Diagram) -> List<Twist> {
     }
   }
 
+  proof regions_show_every_move(pieces, diagram.crossings, taken)
   twists
 }
 
@@ -140,6 +174,84 @@ proof fn needless_region_is_move(crossings: [Crossing], region: Region, corners:
 proof fn move_in_piece_is_move(piece: [Crossing], all: [Crossing], corners: [Crossing]) {
   require is_group(piece, all) and is_move(piece, corners)
   claim is_move(all, corners)
+}
+
+// Each of these regions that's a kink or a needless pair has a corner that's taken.
+spec fn are_spent(regions: [Region], crossings: [Crossing], taken: Set<Crossing>) -> Bool {
+  every region in regions {
+    if 1 <= region.ends.size <= 2
+        and crossings.get(region.ends[0] / 4) is some(a)
+        and crossings.get(region.ends[region.ends.size - 1] / 4) is some(b)
+        and if region.ends.size == 1 {
+          is_kink(crossings, a)
+        } else {
+          is_needless_pair(crossings, a, b)
+        } {
+      taken.has(a) or taken.has(b)
+    }
+  }
+}
+
+proof fn regions_show_every_move(pieces: [Piece], all: [Crossing], taken: Set<Crossing>) {
+  require grouping.are_groups(pieces.map(piece => piece.crossings), all)
+  require every piece in pieces { are_spent(piece.regions, piece.crossings, taken) }
+  claim every a in all {
+    every b in all {
+      if form_a_move(all, a, b) { taken.has(a) or taken.has(b) }
+    }
+  } by {
+    prove any piece in pieces { piece.crossings.has(a) }
+    if pieces.first_where(piece => piece.crossings.has(a)) is some(piece) {
+      prove is_group(piece.crossings, all)
+      prove piece.crossings.has(b) and form_a_move(piece.crossings, a, b)
+      if piece.crossings.find(a) is some(i) and piece.crossings.find(b) is some(j) {
+        move_is_spent(piece, i, j, taken)
+      }
+    }
+  }
+}
+
+proof fn move_is_spent(piece: Piece, i: Int, j: Int, taken: Set<Crossing>) {
+  require 0 <= i < piece.crossings.size and 0 <= j < piece.crossings.size
+  require form_a_move(piece.crossings, piece.crossings[i], piece.crossings[j])
+  require are_spent(piece.regions, piece.crossings, taken)
+  claim taken.has(piece.crossings[i]) or taken.has(piece.crossings[j])
+
+  (x, y) = ends_around(piece.crossings, i, j)
+  move_has_ends(piece.crossings, i, j)
+  shadow.short_walk_is_region(piece, x, y)
+}
+
+// The ends by which a walk around a move leaves its crossings, which are the same for a kink.
+spec fn ends_around(crossings: [Crossing], i: Int, j: Int) -> (Int, Int) {
+  require 0 <= i < crossings.size and 0 <= j < crossings.size
+
+  (a, b) = (crossings[i], crossings[j])
+  (over_leaves, under_leaves) = if i == j {
+    (follows(crossings, a.over, a.under), not follows(crossings, a.over, a.under))
+  } else {
+    (follows(crossings, a.over, b.over), follows(crossings, a.under, b.under))
+  }
+
+  x = corner_end(a, over_leaves, under_leaves)
+  (4 * i + x, 4 * j + if i == j { x } else { corner_end(b, not over_leaves, not under_leaves) })
+}
+
+// Of the two ends at a corner, the one that's clockwise from the other.
+spec fn corner_end(crossing: Crossing, over_leaves: Bool, under_leaves: Bool) -> Int {
+  over = if over_leaves == (crossing.hand is :right) { 1 } else { 3 }
+  under = if under_leaves { 2 } else { 0 }
+  if (over + 1) % 4 == under { over } else { under }
+}
+
+proof fn move_has_ends(crossings: [Crossing], i: Int, j: Int) {
+  require 0 <= i < crossings.size and 0 <= j < crossings.size and passes_differ(crossings)
+  require form_a_move(crossings, crossings[i], crossings[j])
+
+  spec x = ends_around(crossings, i, j).0
+  spec y = ends_around(crossings, i, j).1
+  claim x / 4 == i and y / 4 == j and (x == y) == (i == j)
+  claim shadow.turns_left(crossings, x, y) and shadow.turns_left(crossings, y, x)
 }
 
 fn untwist_all(edit diagram: Diagram, twists: [Twist]) {
