@@ -40,8 +40,6 @@ pub fn of(next: [Int]) -> List<List<Int>> {
 
   var is_seen = List.filled(next.size, false), found = List<List<Int>>()
   for start in 0..next.size {
-    invariant is_seen.size == next.size and has_whole_cycles(is_seen, next)
-    invariant every n in 0..start { is_seen[n] }
     invariant every cycle in found {
       is_cycle(cycle, next) and every n in cycle { is_seen[n] }
     }
@@ -51,8 +49,6 @@ pub fn of(next: [Int]) -> List<List<Int>> {
         any cycle in found { cycle.has(n) }
       }
     }
-
-    invariant has_no_repeats(found)
 
     if not is_seen[start] { found.push(cycle_from(start, next, edit is_seen)) }
   }
@@ -80,8 +76,6 @@ fn cycle_from(start: Size, next: [Int], edit is_seen: List<Bool>) -> List<Int> {
 
   var path = List<Int>(), at: Int = start
   loop {
-    invariant 0 <= at < next.size and is_path(path, next)
-    invariant adds_path(is_seen, old is_seen, path) and not is_seen[at]
     invariant if path.size == 0 {
       at == start
     } else {

@@ -59,13 +59,7 @@ fn leaders_of(diagram: Diagram) -> List<Int> {
   }
 
   var leaders = List<Int>.filled_by(diagram.rings.size, ring => ring)
-  for at, crossing in diagram.crossings {
-    invariant leaders.size == diagram.rings.size
-    invariant every ring, leader in leaders { are_connected(diagram.crossings, ring, leader) }
-    invariant every done in diagram.crossings[..at] {
-      leaders[done.over.ring] == leaders[done.under.ring]
-    }
-
+  for crossing in diagram.crossings {
     (kept, merged) = (leaders[crossing.over.ring], leaders[crossing.under.ring])
     if kept != merged {
       leaders = leaders.map(leader => if leader == merged { kept } else { leader })

@@ -70,9 +70,7 @@ pub fn follow(others: [Int]) -> Routes {
   var routes = List<List<Int>>(), entered = List<Pass?>.filled(others.size, none)
   for start in 0..others.size {
     invariant entered.size == others.size and is_index(entered, routes)
-    invariant every route in routes { is_closed(route, others) }
     invariant every end in 0..start { is_used(entered, end) }
-    invariant has_whole_strands(entered, others)
 
     if entered[start] is none and entered[opposite(start)] is none {
       route = follow_ring(others, start, routes.size, edit entered)
@@ -117,7 +115,6 @@ fn follow_ring(others: [Int], start: Size, ring: Size, edit entered: List<Pass?>
   loop {
     invariant 0 <= end < others.size and not is_used(entered, end)
     invariant adds_route(entered, old entered, route, ring)
-    invariant is_path(route, others)
     invariant if route.size == 0 {
       end == start
     } else {

@@ -92,10 +92,7 @@ pub type Piece {
 pub fn pieces(diagram: Diagram) -> List<Piece> {
   claim grouping.are_groups(result.map(piece => piece.crossings), diagram.crossings)
 
-  groups = grouping.groups(diagram)
-  found = groups.map(crossings => Piece(crossings))
-  prove found.map(piece => piece.crossings) == groups
-  found
+  grouping.groups(diagram).map(crossings => Piece(crossings))
 }
 
 fn Piece.new(crossings: [Crossing]) -> Piece {
@@ -156,19 +153,10 @@ fn strands_between(crossings: [Crossing]) -> List<Strand> {
     is_last_on_ring = i + 1 == exits.size or exits[i + 1].pass.ring != exit.pass.ring
     next = exits[if is_last_on_ring { first } else { i + 1 }]
     prove every other in exits { not lies_between(other.pass, exit.pass, next.pass) }
-    prove follows(crossings, exit.pass, next.pass)
     to = turned(next.end, 2)
     prove leads_to(crossings, exit.end, to)
     strands.push(Strand { ring: exit.pass.ring, position: exit.pass.position, from: exit.end, to })
     if is_last_on_ring { first = i + 1 }
-  }
-
-  prove every end in 0..4 * crossings.size {
-    if not is_exit(crossings, end) {
-      any strand in strands { strand.to == end }
-    }
-  } by {
-    prove is_exit(crossings, facing(end)) and facing(facing(end)) == end
   }
 
   strands
@@ -199,7 +187,6 @@ fn sorted_exits(crossings: [Crossing]) -> List<Exit> {
 
   var exits = List<Exit>()
   for index, crossing in crossings {
-    invariant exits.size == 2 * index
     invariant every k, exit in exits {
       is_exit(crossings, exit.end)
         and exit.pass == pass_at(crossings, exit.end)
@@ -214,17 +201,7 @@ fn sorted_exits(crossings: [Crossing]) -> List<Exit> {
     })
   }
 
-  prove every end in 0..4 * crossings.size {
-    if is_exit(crossings, end) { exits[end / 4 * 2 + end % 2].end == end }
-  }
-
-  prove every i, crossing in crossings {
-    exits[2 * i].pass == crossing.under and exits[2 * i + 1].pass == crossing.over
-  }
-
-  prove exits.all_distinct(exit => exit.pass)
   exits.sort_by(exit => (exit.pass.ring, exit.pass.position))
-  prove exits.all_distinct(exit => exit.pass)
   exits
 }
 
@@ -239,7 +216,6 @@ fn trace_regions(crossings: [Crossing], strands: [Strand]) -> List<Region> {
 
   var next = List.filled(4 * crossings.size, 0)
   for at, strand in strands {
-    invariant next.size == 4 * crossings.size
     invariant every done in strands[..at] {
       turns_left(crossings, done.from, next[done.from])
         and turns_left(crossings, done.to, next[done.to])
@@ -277,10 +253,7 @@ pub proof fn short_walk_is_region(piece: Piece, x: Int, y: Int) {
   require turns_left(piece.crossings, x, y) and turns_left(piece.crossings, y, x)
   claim any region in piece.regions { has_just_ends(region, x, y) }
 
-  prove any region in piece.regions { region.ends.has(x) }
-
   if piece.regions.first_where(region => region.ends.has(x)) is some(region) {
-    prove region.ends.all_distinct(end => end)
     if region.ends.find(x) is some(at) { short_region(piece.crossings, region, at, x, y) }
   }
 }
@@ -303,5 +276,4 @@ proof fn short_region(crossings: [Crossing], region: Region, at: Int, x: Int, y:
   third = if second + 1 == region.ends.size { 0 } else { second + 1 }
   prove region.ends[second] == y by { one_way_out(crossings, x, y, region.ends[second]) }
   prove region.ends[third] == x by { one_way_out(crossings, y, x, region.ends[third]) }
-  prove third == at
 }

@@ -119,13 +119,6 @@ fn find_twists(diagram: Diagram) -> List<Twist> {
   pieces = shadow.pieces(diagram)
   var twists = List<Twist>(), taken = Set<Crossing>()
   for piece_number, piece in pieces {
-    invariant are_moves(twists, diagram)
-    invariant every crossing: Crossing { taken.has(crossing) == is_removed(crossing, twists) }
-    invariant every done in pieces[..piece_number] {
-      are_spent(done.regions, done.crossings, taken)
-    }
-
-    prove is_group(piece.crossings, diagram.crossings)
     for region_number, region in piece.regions {
       invariant are_moves(twists, diagram)
       invariant every crossing: Crossing { taken.has(crossing) == is_removed(crossing, twists) }
@@ -165,9 +158,6 @@ proof fn needless_region_is_move(crossings: [Crossing], region: Region, corners:
   require is_region(region, crossings) and are_corners(corners, region, crossings)
   require corners.size == 1 or corners is [a, b] and a.hand != b.hand
   claim is_move(crossings, corners)
-
-  prove shadow.turns_left(crossings, region.ends[0], region.ends[corners.size - 1])
-  prove shadow.turns_left(crossings, region.ends[corners.size - 1], region.ends[0])
 }
 
 // No other piece crosses this one's rings.
@@ -200,7 +190,6 @@ proof fn regions_show_every_move(pieces: [Piece], all: [Crossing], taken: Set<Cr
       if form_a_move(all, a, b) { taken.has(a) or taken.has(b) }
     }
   } by {
-    prove any piece in pieces { piece.crossings.has(a) }
     if pieces.first_where(piece => piece.crossings.has(a)) is some(piece) {
       prove is_group(piece.crossings, all)
       prove piece.crossings.has(b) and form_a_move(piece.crossings, a, b)
