@@ -1,5 +1,5 @@
 // Follows a list's strands from crossing to crossing, to find its rings.
-import ./diagram { Crossing, Diagram, Hand, Pass, Ring, has_pass }
+import ./diagram { Crossing, Diagram, Hand, Pass, Ring, follows, has_pass }
 import ./listing { Entry, Listing }
 import ./pairing { are_partners, has_two_ends_each, plain_rings_are_apart, strand_at }
 import ./routes { across, is_closed, is_entered, is_index, is_used, opposite }
@@ -76,6 +76,31 @@ spec fn has_listed_rings(rings: [Ring], crossings: [Crossing], list: Listing) ->
       rings[ring].strands.size > 0
         and every position in 0..rings[ring].strands.size { has_pass(crossings, ring, position) }
     }
+}
+
+// So the regions are traced along the list's own strands: where one pass follows another, the
+// strand that leaves the first is the one that enters the second.
+pub proof fn next_pass_is_on_the_same_strand(list: Listing, from: Pass, to: Pass) {
+  claim if trace_rings(list) returns given {
+    if has_pass(given.crossings, from.ring, from.position)
+        and has_pass(given.crossings, to.ring, to.position)
+        and follows(given.crossings, from, to) {
+      to.position
+        == if from.position + 1 == given.rings[from.ring].strands.size {
+          0
+        } else {
+          from.position + 1
+        }
+    }
+  } by {
+    if trace_rings(list) returns given {
+      prove if has_pass(given.crossings, from.ring, from.position) {
+        has_pass(given.crossings, from.ring, 0)
+          and (from.position + 1 == given.rings[from.ring].strands.size
+            or has_pass(given.crossings, from.ring, from.position + 1))
+      }
+    }
+  }
 }
 
 fn ring_along(list: Listing, route: [Int]) -> Ring {
