@@ -71,3 +71,57 @@ test "rejects crossings that come in the wrong order" {
 
   expect shows([oval, below], Diagram(List.filled(2, Ring { strands: [] }), crossings)) == is_right
 }
+
+test "rejects ropes with less than two pixels of paper between them" {
+  expect not shows([circle(0.0), circle(213.9)], diagram_of(two_rings))
+}
+
+// A ring whose distance from the origin at each angle is `radius + swing * cos(angle)`.
+fn limacon(radius: F64, swing: F64) -> Rope {
+  Rope { arcs: [arc(0.0, 0, 360).map(p => p.scale((radius + swing * p.x / 100.0) / 100.0))] }
+}
+
+test "rejects a rope that crosses itself with no gap, or is too tight to have a hole" {
+  expect shows([limacon(100.0, 30.0)], diagram_of("ring: a"))
+  expect not shows([limacon(45.0, 150.0)], diagram_of("ring: a"))
+  expect not shows([limacon(4.0, 0.0)], diagram_of("ring: a"))
+}
+
+test "rejects ropes that cross between points that are far apart" {
+  square = [(20.0, 0.0), (90.0, 0.0), (90.0, 90.0), (0.0, 90.0), (0.0, 0.0), (20.0, 0.0)]
+  ropes =
+    [0.0, 45.0].map(shift => Rope { arcs: [square.map(((x, y)) => vec2(x + shift, y + shift))] })
+  expect not shows(ropes, diagram_of(two_rings))
+}
+
+test "rejects the wrong ring on top" {
+  below = Rope { arcs: [arc(0.0, 57, 303), arc(0.0, 327, 393)] }
+  diagram = diagram_of("a c* b d\nc* a d b\nring: z")
+  expect shows([below, circle(141.0), circle(500.0)], diagram)
+  expect not shows([below, circle(500.0), circle(141.0)], diagram)
+}
+
+test "rejects a gap with a rope running through it twice" {
+  small = Rope { arcs: [arc(0.0, 0, 360).map(p => vec2(50.0, 0.0) + p.scale(0.3))] }
+  diagram = diagram_of("a b* a b")
+  crossings = [Crossing { ..diagram.crossings[0], hand: each(Hand.all) }]
+  expect not shows([Rope { arcs: [arc(0.0, 60, 300)] }, small], Diagram(diagram.rings, crossings))
+}
+
+test "rejects gaps that cross each other" {
+  // Two circles are both cut where they meet, and a third runs through all four gaps.
+  ropes = [
+    Rope { arcs: [arc(0.0, 85, 275), arc(0.0, 355, 365)] },
+    Rope { arcs: [arc(141.0, 175, 185), arc(141.0, 265, 455)] },
+    Rope { arcs: [arc(140.0, 0, 360).map(p => p.scale(2.0))] },
+  ]
+
+  crossings = List.filled_by(4, i => Crossing {
+    name: "{i}",
+    over: Pass { ring: 2, position: [1, 2, 0, 3][i] },
+    under: Pass { ring: i / 2, position: i % 2 },
+    hand: if i % 2 == 0 { :left } else { :right },
+  })
+
+  expect not shows(ropes, Diagram(List.filled(3, Ring { strands: [] }), crossings))
+}
