@@ -79,8 +79,8 @@ fn patch_markup(outline: [Point]) -> Html {
 
 fn label_markup(label: Label) -> Html {
   """
-    <text transform="translate({coordinates(label.center)})" y="4" font-size="{number(labels.font_size)}" font-weight="bold"
-      fill="#26221c">{label.words}</text>
+    <text transform="translate({coordinates(label.anchor_point())})" y="4" font-size="{number(labels.font_size)}"
+      text-anchor="{label.anchor.name}" font-weight="bold" fill="#26221c">{label.words}</text>
 
     """
 }

@@ -8,8 +8,17 @@ import ./picture { Picture }
 
 pub const font_size = 12.0
 
-// The words reach `half_size` from the center, each way.
-pub data Label { words: Text, center: Point, half_size: Point }
+// The part of a label that's held in place, however wide its words turn out in the viewer's font.
+pub table Anchor | side: F64 {
+  middle         | 0.0
+  start          | -1.0
+  end            | 1.0
+}
+
+// The words reach up to `half_size` from the center, each way.
+pub data Label { words: Text, center: Point, half_size: Point, anchor: Anchor = :middle }
+
+pub fn Label.anchor_point(self) -> Point { @center + vec2(@anchor.side * @half_size.x, 0.0) }
 
 // A name of up to this many characters is never cut short.
 const shortest_name = 5
@@ -57,9 +66,9 @@ fn Obstacles.fit(self, name: Str, crossing: Point, spots: [Point]) -> Label {
     // The viewer chooses the font, so this is a guess.
     half_size = vec2(0.35 * F64(unicode.display_width(words)), 0.45).scale(font_size)
     slide = max(half_size.x - 0.35 * font_size, 0.0)
-    for shift in [0.0, slide, -slide] {
+    for anchor in Anchor.all {
       for spot in spots {
-        label = Label { words, center: spot + vec2(shift, 0.0), half_size }
+        label = Label { words, center: spot - vec2(anchor.side * slide, 0.0), half_size, anchor }
         if @leave_room_for(label, crossing) { return label }
       }
     }

@@ -206,7 +206,10 @@ test "a name is cut short only if it has no room among the crossings" {
   list = with_names(samples.torus(7, 8), suffix)
   settings = Settings { show: :given, label_all: true }
   expect_sound_page(list, settings)
-  expect sheet.render(diagram_of(list), settings).contains("…<") == is_cut
+  svg = sheet.render(diagram_of(list), settings)
+  expect svg.contains("…<") == is_cut
+  panel = viewer.open(svg).parts().panels[0]
+  expect Picture.of(panel).names(panel.marks).all(name => name is not none)
 }
 
 test "the page of a scribble is sound" {

@@ -21,12 +21,12 @@ pub data Page { size: Point, marks: List<Mark> }
 data Tag { name: Text, attributes: Map<Text, Text>, text: Text }
 
 // What an element inherits from those around it.
-data Context { origin: Point, is_centered: Bool, has_round_ends: Bool }
+data Context { origin: Point, anchor: Text, has_round_ends: Bool }
 
 pub fn open(svg: Str) -> Page {
   var page = Page { size: Point.zero(), marks: [] }, paths = Map<Text, Text>(), stroked = ""
   var around: List<Context> = [
-    Context { origin: Point.zero(), is_centered: false, has_round_ends: false },
+    Context { origin: Point.zero(), anchor: "start", has_round_ends: false },
   ]
   for source in svg.split('<').list()[1..] {
     if source.starts_with("/") {
@@ -98,7 +98,7 @@ fn Tag.inside(self, outer: Context) -> Context {
     context.origin += point_of(move.trim_prefix("translate(").trim_suffix(")"))
   }
 
-  if @attributes.get("text-anchor") is some(anchor) { context.is_centered = anchor == "middle" }
+  if @attributes.get("text-anchor") is some(anchor) { context.anchor = anchor }
   if @attributes.get("stroke-linecap") is some(cap) { context.has_round_ends = cap == "round" }
   context
 }
@@ -132,9 +132,16 @@ fn Page.add_stroke(edit self, tag: Tag) {
 fn Page.add_text(edit self, tag: Tag, context: Context) {
   font_size = tag.number("font-size")
   size = vec2(0.6 * F64(tag.text.char_count()), 0.75).scale(font_size)
+  share_before = match context.anchor {
+    "start" => 0.0
+    "middle" => 0.5
+    "end" => 1.0
+    else => panic("an unknown anchor")
+  }
+
   low = context.origin
     + vec2(tag.number("x"), tag.number("y"))
-    - vec2(if context.is_centered { size.x / 2.0 } else { 0.0 }, size.y)
+    - vec2(share_before * size.x, size.y)
   bounds = Bounds { low, high: low + size }
   if @marks.last() is some(:badge(disc)) and disc.number == 0 {
     expect (bounds.center() - disc.center).length() < 1.0
