@@ -142,20 +142,44 @@ fn expect_reported_links(panel: Panel, report: Report) {
 // the order of its arrow. A later step only leaves some out.
 fn expect_listed_walks(panel: Panel, report: Report, list: Str) {
   picture = Picture.of(panel)
-  if picture.ropes.size == 1 { return }
-  names = picture.names(panel.marks).map(name => name else panic("every crossing has a label"))
+  names = picture.names(panel.marks)
+    .map(label => read_back.full_name(list, label else panic("every crossing has a label")))
+  if picture.ropes.size == 1 {
+    // A knot has no number or arrow, so it may run either way.
+    listed = read_back.walk_in_list(list, diagram_of(list).rings[0].name())
+    expect [1, -1].any(direction => is_same_walk(picture.walk(0, direction), names, listed))
+    return
+  }
+
   for rope, ring in picture.rings(panel.marks) {
     strand = report.strands.get(ring.number) else panic("the key has every ring")
-    listed = read_back.walk_in_list(list, strand).filter(((name, _)) => names.has(name))
-    drawn = picture.walk(rope, ring.direction).map(((at, is_on_top)) => (names[at], is_on_top))
-    start = drawn.find_where(pass => listed.first() == pass) else 0
-    expect drawn[start..] + drawn[..start] == listed
+    expect is_same_walk(
+      picture.walk(rope, ring.direction),
+      names,
+      read_back.walk_in_list(list, strand),
+    )
+  }
+}
+
+fn is_same_walk(walk: [(Int, Bool)], names: [Text], listed: [(Text, Bool)]) -> Bool {
+  left = listed.filter(((name, _)) => names.has(name))
+  drawn = walk.map(((at, is_on_top)) => (names[at], is_on_top))
+  start = drawn.find_where(pass => left.first() == pass) else 0
+  drawn[start..] + drawn[..start] == left
+}
+
+// Each ring has a color of its own, which it keeps in every picture and in the report.
+fn expect_ring_colors(page: Page) {
+  badges = reader.badges_in(page.marks)
+  for a in badges {
+    expect badges.all(b => (a.number == b.number) == (a.color == b.color))
   }
 }
 
 fn expect_sound_page(list: Str, settings: Settings) {
   page = viewer.open(sheet.render(diagram_of(list), settings))
   expect_room(page)
+  expect_ring_colors(page)
   parts = page.parts()
   report = Report.of(parts.report)
   expect not parts.panels.is_empty()

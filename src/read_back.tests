@@ -35,6 +35,14 @@ pub fn walk_in_list(list: Str, strand: Str) -> List<(Text, Bool)> {
   entrances(ends, first).map(end => (ends[end].crossing, ends[end].is_on_top))
 }
 
+// The one name in the list that a label stands for, which may have been cut short.
+pub fn full_name(list: Str, label: Str) -> Text {
+  start = label.strip_suffix("…") else return label
+  names = Set.of(ends_in_list(list).map(end => end.crossing)).keys()
+  [name] = names.filter(name => name.starts_with(start)) else panic("just one name starts that way")
+  name
+}
+
 fn entrances(ends: [End], start: Int) -> List<Int> {
   var found: List<Int> = [start]
   loop {

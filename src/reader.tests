@@ -95,10 +95,14 @@ pub fn Picture.linking_number(self, rings: [Ring], a: Int, b: Int) -> Int {
     (upper, lower) = (rings[crossing.over.rope], rings[crossing.under.rope])
     if upper.number != a or lower.number != b { return 0 }
 
-    // With y pointing down, a negative cross product is a turn to the left.
-    heads_left = crossing.over.heading.cross(crossing.under.heading) < 0.0
-    upper.direction * lower.direction * if heads_left { 1 } else { -1 }
+    upper.direction * lower.direction * crossing.sign()
   })
+}
+
+// 1 if the lower rope's path heads to the left of the upper one's, and otherwise -1. With y
+// pointing down, a negative cross product is a turn to the left.
+pub fn Crossing.sign(self) -> Int {
+  if @over.heading.cross(@under.heading) < 0.0 { 1 } else { -1 }
 }
 
 // The crossings that a rope comes to as its arrow points, and whether it's on top at each.

@@ -87,7 +87,13 @@ fn shaded_crossings(panel: Panel) -> List<Int> {
 fn expect_true_steps(list: Str) {
   (plain, labeled) = (panels_of(list, label_all: false), panels_of(list, label_all: true))
   names = labeled.map(panel => Picture.of(panel).names(panel.marks))
+  var signs = Map<Text?, Int>()
   for step, panel in plain {
+    // No step mirrors a crossing that it keeps.
+    for i, crossing in Picture.of(panel).crossings {
+      expect signs.get_or_insert(names[step][i], crossing.sign()) == crossing.sign()
+    }
+
     shaded = shaded_crossings(panel)
     expect Picture.of(panel).names(panel.marks)
       == List.filled_by(names[step].size, i => if shaded.has(i) { names[step][i] } else { none })
