@@ -17,7 +17,7 @@
 - Parts that don't cross each other are drawn side by side, even if one lay inside the other a step earlier.
 - The outside is a region with many corners and little nesting, chosen for the last picture. Earlier steps keep it where they can, so `--show given` may look different from the first of the steps.
 - Rings are numbered by first mention, with plain rings last. A crossing with no name is `#3` if it's the third.
-- A crossing's label is placed clear of the underpasses, and may lie on a rope. A name that has no such place is cut short with `…`, to no fewer than five characters.
+- A crossing's label is placed clear of the underpasses, and may lie on a rope. A name that has no such place is cut short with `…`. In a crowded picture, short labels may touch each other.
 - With more than eight rings, the pairs that never cross share one line of the report.
 - An empty list is refused, and so are control characters and two crossings with one name. A crossing can't be named `title` or `ring`.
 - A run that fails leaves the output file as it was, and `--out` may not name the list's file.

@@ -20,8 +20,8 @@ pub data Label { words: Text, center: Point, half_size: Point, anchor: Anchor = 
 
 pub fn Label.anchor_point(self) -> Point { @center + vec2(@anchor.side * @half_size.x, 0.0) }
 
-// A name of up to this many characters is never cut short.
-const shortest_name = 5
+// Once a label is down to this many characters, touching another is better than losing more.
+const short_name = 5
 
 // What a label has to keep away from.
 data Obstacles { gaps: List<Gap>, crossings: List<Point>, labels: List<Label> = [] }
@@ -51,8 +51,7 @@ pub fn overhang(labels: [Label], width: F64) -> F64 {
   most
 }
 
-// Tries the name centered on each spot, and then starting or ending there. Failing that, it tries
-// less of the name.
+// Tries less and less of the name, until there's room for it.
 fn Obstacles.fit(self, name: Str, crossing: Point, spots: [Point]) -> Label {
   letters = name.char_list()
   var length = letters.size
@@ -63,27 +62,48 @@ fn Obstacles.fit(self, name: Str, crossing: Point, spots: [Point]) -> Label {
       letters[..length - 1].map(c => "{c}").join("") + "…"
     }
 
-    // The viewer chooses the font, so this is a guess.
-    half_size = vec2(0.35 * F64(unicode.display_width(words)), 0.45).scale(font_size)
-    slide = max(half_size.x - 0.35 * font_size, 0.0)
-    for anchor in Anchor.all {
-      for spot in spots {
-        label = Label { words, center: spot - vec2(anchor.side * slide, 0.0), half_size, anchor }
-        if @leave_room_for(label, crossing) { return label }
-      }
+    choices = ways_to_write(words, spots)
+    if choices.first_where(label => @leave_room_for(label, crossing) and not @has_label_near(label))
+        is some(label) {
+      return label
     }
 
-    if length <= shortest_name { return Label { words, center: spots[0], half_size } }
-    length = max(length * 3 / 4, shortest_name)
+    if length <= short_name {
+      if choices.first_where(label => @leave_room_for(label, crossing)) is some(label) {
+        return label
+      }
+
+      if length == 1 { return choices[0] }
+    }
+
+    length = if length <= short_name { length - 1 } else { max(length * 3 / 4, short_name) }
   }
 }
 
-// The label has to be clear of the gaps and the other labels, and nearest to its own crossing.
+// Centered on each spot, and then starting or ending there.
+fn ways_to_write(words: Str, spots: [Point]) -> List<Label> {
+  // The viewer chooses the font, so this is a guess.
+  half_size = vec2(0.35 * F64(unicode.display_width(words)), 0.45).scale(font_size)
+  slide = max(half_size.x - 0.35 * font_size, 0.0)
+  Anchor.all.flat_map(anchor => {
+    spots.map(spot => Label {
+      words,
+      center: spot - vec2(anchor.side * slide, 0.0),
+      half_size,
+      anchor,
+    })
+  })
+}
+
+// The label has to be clear of the gaps, and nearest to its own crossing.
 fn Obstacles.leave_room_for(self, label: Label, crossing: Point) -> Bool {
   reach = label.distance_to(crossing) + rope_width / 2.0
   @crossings.all(other => other == crossing or label.distance_to(other) > reach)
     and @gaps.all(gap => not label.hides(gap))
-    and @labels.all(other => label.distance_to(other.center, other.half_size) > 2.0)
+}
+
+fn Obstacles.has_label_near(self, label: Label) -> Bool {
+  @labels.any(other => label.distance_to(other.center, other.half_size) <= 2.0)
 }
 
 // The round ends of the cut rope fill the first and last parts of a gap.

@@ -236,6 +236,11 @@ test "a name is cut short only if it has no room among the crossings" {
   expect Picture.of(panel).names(panel.marks).all(name => name is not none)
 }
 
+test "a label that other labels have crowded out still hides no gap" {
+  list = Scribble { seed: 2009, rings: 3, corners: 7 }.text()
+  expect_sound_page(with_names(list, "-a-rather-long-crossing-name"), Settings { label_all: true })
+}
+
 test "the page of a scribble is sound" {
   set_time_limit(120s)
   seed = each(200..224)
