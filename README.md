@@ -33,22 +33,62 @@ the signs of the linking numbers, which may differ from a table's.
 
 ## What's proved, checked and tested
 
-**Proved.** Every step of simplifying has the same rings and the same linking numbers as the diagram
-that was read, and no crossing that's new or changed. That the linking numbers are computed and
-printed correctly is only tested, on well-known links.
+### Proved
 
-**Checked on every run.** Before a picture is written, its ropes are read back from their points
-alone. They must show exactly the diagram's crossings, in order along each ring, with the right rope
-on top and not mirrored, with a clear gap at each underpass and no touching. It's proved that no
-picture skips this check. Labels, arrows and ring numbers are added afterward, and aren't checked.
+**The diagram is the one in the list.** It has one crossing for each crossing's line, with the same
+name, the same four strands in the same counterclockwise order, and the starred rope on top. Its rings
+are the ones that those strands make, with the plain rings last. The strands are accepted just when
+each has two ends, and no plain ring's name is in use.
 
-**Only tested.**
-- A list is refused just when it can't lie flat. The test tries every list of up to three crossings
-  against Tutte's count of the flat ones, and lists that are read from random polygons.
-- Simplifying keeps the knot itself, as far as the Jones polynomial can tell, and leaves no kink or
-  needless pair.
-- Reading the list and writing the SVG, by comparing finished files with the list's own text.
-- The picture check rejects wrong pictures, and a picture that passes it is found.
+The proof begins at the words of a crossing's line, which are read as written if the line is accepted.
+Splitting the text into lines, names and a title is only tested, and so are the error messages, the
+order of the rings and the way that each runs.
+
+**A list that can't lie flat is refused, and one that can isn't refused as not flat.** The diagram is
+split into its connected parts, and every region of each part is traced once. It's accepted just when
+crossings − strands + regions = 2 in every part. Only an accepted diagram goes on to be drawn, and
+nothing is saved until the page is finished.
+
+That this count decides flatness is Euler's theorem, which is taken on trust. A list that's flat can
+still get no picture, with exit code 3.
+
+**A linking number** is (right-handed − left-handed) / 2, counting the crossings between the two
+rings. That the report prints it beside the right pair of rings is only tested.
+
+**Simplifying removes kinks and needless pairs, and nothing else.** A kink is where a rope crosses
+itself with no other crossing in between. A needless pair is where one stretch of rope goes over
+another and back, and neither crosses anything in between. Each step removes all that it can without
+using a crossing twice, and the last diagram has none left. Every step has the rings and the linking
+numbers of the first, and no crossing that's new or changed.
+
+That these two moves keep a knot the same is Reidemeister's theorem, which is taken on trust. That
+each step still lies flat, and that the page shows these steps, is only tested.
+
+None of the proofs says that the program finishes, or that it never panics.
+
+### Checked on every run
+
+Before a picture is written, its ropes are read back from their points alone. They must show exactly
+the diagram's crossings, in order along each ring, with the right rope on top and not mirrored, with a
+clear gap at each underpass and no touching. It's proved that no picture skips this check. The check
+itself is only tested, with wrong pictures that it has to reject. It doesn't see the SVG, or the
+labels, arrows, shading and ring numbers, which are added afterward.
+
+### Only tested
+
+These tests read the finished SVG, for the examples and for lists that are read from random polygons.
+- A picture is found, and it reads back as the list's own text.
+- Each picture has room on the page, apart from its caption and its neighbors. There's paper between
+  the ropes at the width that they're stroked, and no label, arrow or ring number hides a gap. The
+  width of a text is a guess, since the viewer chooses the font.
+- The report's linking numbers are those of the ropes that bear its numbers, going by their arrows.
+  The ropes pass their labels in the list's order.
+- Each step shades and names just the crossings that the next one lacks.
+
+These test the two theorems as they're used here.
+- Of all the connected lists of up to three crossings, as many are accepted as Tutte's formula says
+  are flat.
+- Simplifying keeps the Jones polynomial.
 
 ## Speed
 
@@ -60,9 +100,10 @@ seconds on four cores.
 
 | In src/ | Job |
 |-|-|
-| listing, tracing, diagram | Read the lines, and follow the strands into rings |
-| shadow | Trace the regions, and refuse what isn't flat |
-| simplify | Remove kinks and pairs |
+| listing, pairing, routes, tracing, diagram | Read the lines, pair the ends, and follow the strands into rings |
+| grouping, cycles, shadow | Find the connected parts, trace their regions, and refuse what isn't flat |
+| moves, simplify | Say what a kink and a needless pair are, and remove them |
 | poses, layout, mesh, ropes | Choose the outside, relax a mesh, and let the ropes settle |
 | picture, curve, inspection | Smooth the ropes, cut the gaps and check the result |
 | sheet, artwork, labels, linking, typesetting | Write the page |
+| proofs/ | Lemmas for shadow and simplify |
