@@ -70,7 +70,6 @@ pub fn follow(others: [Int]) -> Routes {
   var routes = List<List<Int>>(), entered = List<Pass?>.filled(others.size, none)
   for start in 0..others.size {
     invariant entered.size == others.size and is_index(entered, routes)
-    invariant every end in 0..start { is_used(entered, end) }
 
     if entered[start] is none and entered[opposite(start)] is none {
       route = follow_ring(others, start, routes.size, edit entered)

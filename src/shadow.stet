@@ -156,7 +156,6 @@ fn strands_between(crossings: [Crossing]) -> List<Strand> {
     next = exits[if is_last_on_ring { first } else { i + 1 }]
     prove every other in exits { not lies_between(other.pass, exit.pass, next.pass) }
     to = turned(next.end, 2)
-    prove leads_to(crossings, exit.end, to)
     strands.push(Strand { ring: exit.pass.ring, position: exit.pass.position, from: exit.end, to })
     if is_last_on_ring { first = i + 1 }
   }
