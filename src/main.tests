@@ -53,6 +53,13 @@ test "saves with --out, but not over the list, and not if the list is refused" w
   })
 }
 
+test "doesn't save over a list that came in on standard input" with scenarios {
+  with_tool(() => {
+    expect run_command("-o hopf", input: hopf).exit_code == 2
+    expect read_file("hopf") == hopf
+  })
+}
+
 test "--show chooses the pictures, and --labels names the crossings" with scenarios {
   with_tool(() => {
     kink = "a a* b b"
