@@ -28,19 +28,22 @@ claim before sheet.render(given, _) {
 claim before io.save_or_print(_, _) { sheet.render returned _ }
 
 fn run(options: Options) {
-  if options.file?.path() is some(source) and options.out?.path() is some(target) {
-    if io.is_same_file(source, target) { fail WouldOverwriteList {} }
-  }
-
   input = io.reader_or_stdin(options.file?.path()).read_all()
   text = input.utf8() else fail NotText {}
   list = listing.parse(text)
   given = tracing.trace_rings(list)
   if given.rings.is_empty() { fail EmptyList {} }
   shadow.refuse_unless_flat(given)
+  if options.out?.path() is some(out) and holds(out, input) { fail WouldOverwriteList {} }
   settings = sheet.Settings { title: list.title, show: options.show, label_all: options.labels }
   svg = sheet.render(given, settings)
   io.save_or_print(options.out?.path(), add => add(svg))
+}
+
+// A list that came through a pipe has no name to compare, so this goes by what's in the file.
+fn holds(path: Path, contents: [u8]) -> Bool {
+  stat = io.stat(path) else return false
+  stat.kind is :file and stat.size == contents.size and io.read(path) == contents
 }
 
 type WouldOverwriteList {}
