@@ -35,3 +35,7 @@ test "names the line and the mistake" {
     mistake: :repeated_crossing("A"),
   }
 }
+
+test "a comment can't hide the line after a lone CR" {
+  expect parse("ring: a\n# And another\rring: b\n") fails BadLine { line: 2, mistake: :unprintable }
+}
