@@ -39,3 +39,17 @@ test "names the line and the mistake" {
 test "a comment can't hide the line after a lone CR" {
   expect parse("ring: a\n# And another\rring: b\n") fails BadLine { line: 2, mistake: :unprintable }
 }
+
+test "whatever ends a line in an editor, the list is read in full or refused" {
+  lines = [
+    "# One", "ring: a", "title: Two", "b b* c c", "  # Three", "ring: d", "# Four", "ring: e",
+  ]
+  at = each(1..lines.size)
+  ending = each("\n", "\r\n", "\r", "\u{b}", "\u{c}", "\u{85}", "\u{2028}", "\u{2029}")
+  found = parse(lines[..at].join("\n") + ending + lines[at..].join("\n")) catch bad {
+    expect bad == BadLine { line: at, mistake: :unprintable } and not ending.ends_with("\n")
+    return
+  }
+
+  expect found == parse(lines.join("\n"))
+}
