@@ -19,5 +19,6 @@
 - Rings are numbered by first mention, with plain rings last. A crossing with no name is `#3` if it's the third.
 - A crossing's label is placed clear of the underpasses, and may lie on a rope. A name that has no such place is cut short with `…`. In a crowded picture, short labels may touch each other.
 - With more than eight rings, the pairs that never cross share one line of the report.
-- An empty list is refused, and so are control characters and two crossings with one name. A crossing can't be named `title` or `ring`.
+- Lines end with LF or CR LF. Any other line break is refused, even in a comment.
+- An empty list is refused, and so are control characters outside comments and two crossings with one name. A crossing can't be named `title` or `ring`.
 - A run that fails leaves the output file as it was, and `--out` may not name a file that holds the list, even if the list came in on standard input.

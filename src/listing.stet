@@ -49,13 +49,19 @@ pub fn parse(text: Str) -> Listing {
   var listing = Listing {}, names = Set<Text>()
   for index, line in text.trim_prefix("\u{feff}").lines() {
     content = line.trim()
-    if content.is_empty() or content.starts_with("#") { continue }
+    if content.is_empty() or is_comment(content) { continue }
     listing.add_line(index + 1, content, edit names) catch mistake {
       fail BadLine { line: index + 1, mistake }
     }
   }
 
   listing
+}
+
+// What an editor would show on a new line isn't part of a comment, so it's never skipped unread.
+fn is_comment(content: Str) -> Bool {
+  content.starts_with("#")
+    and not content.chars.any(c => Int(c) is 0x0b..=0x0d | 0x85 | 0x2028 | 0x2029)
 }
 
 fn Listing.add_line(edit self, line: Int, content: Str, edit crossing_names: Set<Text>) {
