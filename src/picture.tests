@@ -41,6 +41,11 @@ test "draws deep nests" {
   expect_drawn(diagram_of(each(samples.spiral(12), samples.torus(8, 3))))
 }
 
+test "draws a nest of loops at the end of a twisted tail" {
+  set_time_limit(120s)
+  expect_drawn(diagram_of(samples.curls(List.filled_by(30, i => i < 15))))
+}
+
 test "enlarges a picture whose ropes would touch, and fails if that doesn't help" {
   trefoil = diagram_of(samples.trefoil)
   pose = poses_of(trefoil)[0]

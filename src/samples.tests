@@ -132,3 +132,15 @@ pub fn spiral(depth: Int) -> Text { closed_braid(List.filled_by(depth, i => i + 
 pub fn torus(ropes: Int, turns: Int) -> Text {
   closed_braid(List.filled_by((ropes - 1) * turns, i => i % (ropes - 1) + 1))
 }
+
+// A figure of eight with a row of kinks added, each on the loop of the one before, and either
+// outside that loop or inside it.
+pub fn curls(sides: [Bool]) -> Text {
+  var text = "a0 a0* b0 "
+  for i, is_outside in sides {
+    (out, back) = ("b{i}", "a{i + 1}")
+    text += "{back}\n{if is_outside { "{out} {back}" } else { "{back} {out}" }}* b{i + 1} "
+  }
+
+  text + "b{sides.size}\n"
+}
