@@ -1,4 +1,4 @@
-import ./samples { Scribble, diagram_of }
+import ./samples { Scribble, Sprout, diagram_of }
 import ./shadow
 import ./simplify { Stage }
 
@@ -6,8 +6,12 @@ fn poses_of(diagram: Diagram) -> List<Pose> { poses.of_stages([Stage { diagram }
 
 // `draw` fails unless the picture passes its inspection.
 fn expect_drawn(diagram: Diagram) {
-  picture = draw(diagram, poses_of(diagram))
+  pieces = poses_of(diagram)
+  picture = draw(diagram, pieces)
   size = picture.course.size
+
+  // One crushed spot would make the whole picture so large that its ropes were hairlines.
+  expect size.x <= Course(diagram, pieces, 30.0).size.x
   for rope in picture.ropes {
     for arc in rope.arcs {
       expect arc.all(
@@ -44,6 +48,18 @@ test "draws deep nests" {
 test "draws a nest of loops at the end of a twisted tail" {
   set_time_limit(120s)
   expect_drawn(diagram_of(samples.curls(List.filled_by(30, i => i < 15))))
+}
+
+test "draws lopsided lists" {
+  set_time_limit(120s)
+  sprout = Sprout { seed: u32(each(0..3)), crossings: 60, reach: each(2, 6) }
+  expect_drawn(diagram_of(sprout.text()))
+}
+
+test "draws tails and nests in any proportion" {
+  set_time_limit(120s)
+  (tail, nest) = each((0, 22), (10, 20), (20, 10), (30, 12))
+  expect_drawn(diagram_of(samples.curls(List.filled_by(tail + nest, i => i < tail))))
 }
 
 test "enlarges a picture whose ropes would touch, and fails if that doesn't help" {

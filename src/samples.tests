@@ -144,3 +144,36 @@ pub fn curls(sides: [Bool]) -> Text {
 
   text + "b{sides.size}\n"
 }
+
+pub type SproutSize = Int where 1 <= it <= 80
+pub type Reach = Int where 2 <= it <= 160
+
+// Any connected flat list can come of this. It grows a flat graph an edge at a time, each from one
+// of the last `reach` half edges, and puts a crossing on each edge. A short reach is lopsided.
+pub data Sprout { seed: u32, crossings: SproutSize, reach: Reach }
+
+pub fn Sprout.text(self) -> Text {
+  // Edge e has the halves 2e and 2e + 1. `next` goes counterclockwise around a half's node.
+  var rng = random.new(@seed), next: List<Int> = [0, 1]
+  leaf_share = rng.float()
+  for _ in 1..@crossings {
+    start = next.size - 1 - rng.below(min(@reach, next.size))
+    var face: List<Int> = [start]
+    while next[face[face.size - 1]] ^ 1 != start { face.push(next[face[face.size - 1]] ^ 1) }
+    finish = if rng.float() < leaf_share { next.size + 1 } else { face[rng.below(face.size)] }
+    for after in [start, finish] {
+      next.push(next.size)
+      next.swap(after, next.size - 1)
+    }
+  }
+
+  before = List.filled_by(next.size, half => next.find(half) else panic("each half has a node"))
+  List.filled_by(@crossings, edge => {
+    (a, b) = (2 * edge, 2 * edge + 1)
+    if rng.below(2) == 0 {
+      "{before[b]}* {a} {before[a]} {b}\n"
+    } else {
+      "{before[b]} {a}* {before[a]} {b}\n"
+    }
+  }).join("")
+}
