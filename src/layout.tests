@@ -1,4 +1,4 @@
-import ./samples { Scribble, diagram_of }
+import ./samples { Scribble, Sprout, diagram_of }
 
 // Twice the area that a walk around each region encloses, which is negative if it goes clockwise.
 fn region_areas(piece: Piece, lines: Layout) -> List<F64> {
@@ -28,6 +28,21 @@ test "any region can be the outside, and the others all get room" (scribble: Scr
   for piece in shadow.pieces(diagram_of(scribble.text())) {
     expect_room(piece, Int(choice) % piece.regions.size)
   }
+}
+
+test "posts give every region room, whichever is the outside" (sprout: Sprout, choice: u8) {
+  set_time_limit(120s)
+  piece = shadow.pieces(diagram_of(sprout.text()))[0]
+  outside = Int(choice) % piece.regions.size
+  for number, area in region_areas(piece, in_frame(piece, outside, :posts).0) {
+    if number == outside { expect area < 0.0 } else { expect area > 0.01 }
+  }
+}
+
+test "a round knot stays on its circle" {
+  piece = shadow.pieces(diagram_of(each(samples.torus(2, 100), samples.torus(3, 40))))[0]
+  outside = piece.regions.find_max_by(region => region.ends.size) else panic("a piece has regions")
+  expect on_mesh(piece, outside) == in_frame(piece, outside, :circle).0
 }
 
 test "deep nesting doesn't crush the middle" {

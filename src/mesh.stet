@@ -46,6 +46,19 @@ pub fn relax(node_count: Size, triangles: [Triangle], rim: [Int]) -> List<Point>
   mesh.positions
 }
 
+// How many times smaller than its room a triangle is, on average. It's 1 if each has just its room.
+pub fn squeeze(triangles: [Triangle], positions: [Point]) -> F64 {
+  var weighted = 0.0, total_room = 0.0
+  for Triangle { corners: [a, b, c], room } in triangles {
+    area = (positions[b] - positions[a]).cross(positions[c] - positions[a]) / 2.0
+    if area <= 0.0 { return F64.infinity() }
+    weighted += room * room / area
+    total_room += room
+  }
+
+  weighted / total_room
+}
+
 fn Mesh.new(node_count: Size, triangles: [Triangle], rim: [Int]) -> Mesh {
   var stars = List.filled(node_count, List<Int>()), room = 0.0
   for index, triangle in triangles {

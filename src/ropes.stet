@@ -22,6 +22,10 @@ const hard_core = 0.7
 // A strand that's shorter than this pushes its crossings apart.
 const slack_length = 4.0
 
+// Below these lengths a strand or a kink pushes back hard, or the loops around it would crush it.
+const shortest_strand = 3.0
+const shortest_kink = 8.0
+
 // Ropes that start too large shrink neatly, but ones that start too small buckle as they grow.
 const least_spread = 1.8
 
@@ -262,7 +266,9 @@ fn Ropes.repel(edit self, contacts: [Contact]) {
 fn Ropes.pull(edit self) {
   for chain in @chains {
     length = @length(chain)
-    (taut, even) = (tension * (1.0 - slack_length / length), length / F64(chain.size - 1))
+    shortest = if chain[0] == chain[chain.size - 1] { shortest_kink } else { shortest_strand }
+    taut = tension * (1.0 - slack_length / length) - link_stiffness * max(shortest - length, 0.0)
+    even = length / F64(chain.size - 1)
     for i in 1..chain.size {
       link = @link(chain[i - 1], chain[i])
       force = link.scale((taut + link_stiffness * (link.length() - even)) / link.length())

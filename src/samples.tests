@@ -168,12 +168,14 @@ pub fn Sprout.text(self) -> Text {
   }
 
   before = List.filled_by(next.size, half => next.find(half) else panic("each half has a node"))
-  List.filled_by(@crossings, edge => {
-    (a, b) = (2 * edge, 2 * edge + 1)
-    if rng.below(2) == 0 {
-      "{before[b]}* {a} {before[a]} {b}\n"
-    } else {
-      "{before[b]} {a}* {before[a]} {b}\n"
-    }
-  }).join("")
+  List
+    .filled_by(@crossings, edge => {
+      (a, b) = (2 * edge, 2 * edge + 1)
+      if rng.below(2) == 0 {
+        "{before[b]}* {a} {before[a]} {b}\n"
+      } else {
+        "{before[b]} {a}* {before[a]} {b}\n"
+      }
+    })
+    .join("")
 }
