@@ -247,3 +247,13 @@ test "the page of a scribble is sound" {
   list = Scribble { seed: u32(seed), rings: 1 + seed % 3, corners: 3 + seed % 4 }.text()
   expect_sound_page(list, Settings { label_all: each(false, true) })
 }
+
+fn only_panel(list: Str, label_all: Bool = false) -> Panel {
+  viewer.open(sheet.render(diagram_of(list), Settings { show: :given, label_all }))
+    .parts().panels[0]
+}
+
+test "a small ring's arrow and number hide no gap" {
+  set_time_limit(120s)
+  expect_gaps_clear(only_panel(samples.nested_chain(30)))
+}

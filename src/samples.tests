@@ -179,3 +179,8 @@ pub fn Sprout.text(self) -> Text {
     })
     .join("")
 }
+
+// Each ring is hooked to the next, and lies inside it.
+pub fn nested_chain(rings: Int) -> Text {
+  closed_braid(List.filled_by(2 * (rings - 1), i => i / 2 + 1))
+}
