@@ -2,7 +2,7 @@
 // that a change to the program's sizes can't move them.
 import ./read_back
 import ./reader { Picture }
-import ./samples { Scribble, diagram_of }
+import ./samples { Scribble, Sprout, diagram_of }
 import ./sheet { Settings }
 import ./viewer { Bounds, Mark, Page, Panel, Point }
 
@@ -256,4 +256,13 @@ fn only_panel(list: Str, label_all: Bool = false) -> Panel {
 test "a small ring's arrow and number hide no gap" {
   set_time_limit(120s)
   expect_gaps_clear(only_panel(samples.nested_chain(30)))
+}
+
+test "no mark hides a gap, however small and crowded the rings are" {
+  set_time_limit(120s)
+  list = each(
+    samples.nested_chain(each(12, 18, 24)),
+    Sprout { seed: u32(each(10..13)), crossings: 40, reach: 4 }.text(),
+  )
+  expect_gaps_clear(only_panel(list, label_all: true))
 }
