@@ -2,9 +2,9 @@
 import markup
 import vectors { vec2 }
 import ./geometry { Point }
-import ./inspection { Rope, rope_width }
+import ./inspection { Marks, Rope, rope_width }
 import ./labels { Label }
-import ./picture { Course, Picture }
+import ./picture { Picture }
 
 // A rope is stroked three times, ever narrower and lighter, so that it looks round.
 data Colors { edge: Text, body: Text, shine: Text }
@@ -39,20 +39,12 @@ pub fn render(step: Int, drawn: Picture, shaded: [List<Point>], placed: [Label])
   patches = shaded.map(outline => patch_markup(outline))
   ropes = List.filled_by(drawn.ropes.size, ring => rope_markup(step, ring, drawn.ropes[ring]))
   names = placed.map(label => label_markup(label))
-  marks: Html = if drawn.ropes.size > 1 { ring_marks(drawn.course) } else { "" }
+  marks = List.filled_by(drawn.marks.size, ring => marks_markup(ring, drawn.marks[ring]))
   "{patches}{ropes}{marks}{names}"
 }
 
-// Each ring's number and direction, which its linking numbers refer to.
-fn ring_marks(course: Course) -> Html {
-  var marks = List<Html>()
-  for ring, [badge_time, arrow_time] in course.open_stretches() {
-    curve = course.curves[ring]
-    marks.push(badge(ring, curve.at(badge_time)))
-    marks.push(arrow(ring, curve.at(arrow_time), curve.heading(arrow_time)))
-  }
-
-  "{marks}"
+fn marks_markup(ring: Int, marks: Marks) -> Html {
+  "{badge(ring, marks.number)}{arrow(ring, marks.arrow, marks.heading)}"
 }
 
 pub const badge_radius = 10.0

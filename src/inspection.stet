@@ -18,6 +18,14 @@ const least_spacing = rope_width + 2.5
 // follows the ring's first underpass. A ring with no underpass has one, which ends where it began.
 pub data Rope { arcs: List<List<Point>> }
 
+// Where a ring's number and its arrow are centered, and which way the arrow points.
+pub data Marks { number: Point, arrow: Point, heading: Point }
+
+pub fn Marks.centers(self) -> List<Point> { [@number, @arrow] }
+
+// A number or an arrow reaches at most this far from its center.
+pub const mark_reach = 12.0
+
 // A point of an arc, which is `along` pixels from the arc's start.
 data Spot { ring: Int, arc: Int, along: F64, place: Point, next: Point?, heading: Point }
 
@@ -37,6 +45,19 @@ pub fn shows(ropes: [Rope], diagram: Diagram) -> Bool {
   keep_apart(ropes, spots)
     and not any_cross(gaps)
     and crossings_match(gaps, bridges(gaps, spots), diagram)
+}
+
+// Whether each number and arrow is clear of the gaps, and of the others.
+pub fn have_room(marks: [Marks], ropes: [Rope]) -> Bool {
+  centers = marks.flat_map(ring => ring.centers())
+  paper = gaps_of(ropes).flat_map(gap => gap.paper())
+  var is_clear = true
+  geometry.each_near_pair(centers, paper, mark_reach + 8.0, (_, _) => { is_clear = false })
+  geometry.each_near_pair(centers, centers, 2.0 * mark_reach, (i, j) => {
+    if i != j { is_clear = false }
+  })
+
+  is_clear
 }
 
 pub fn Rope.is_closed(self) -> Bool { @arcs is [only] and only.first() == only.last() }
@@ -131,6 +152,11 @@ fn each_near_gap(gaps: [Gap], points: [Point], visit: fn(Int, Int)) {
 }
 
 fn Gap.middle(self) -> Point { @from.mix(@to, 0.5) }
+
+// Points along the part that has to stay in view. The cut rope's round ends fill the rest.
+pub fn Gap.paper(self) -> List<Point> {
+  [0.2, 0.35, 0.5, 0.65, 0.8].map(share => @from.mix(@to, share))
+}
 
 // The hand of the crossing that a rope from `a` to `b` makes over the gap, if it passes through.
 fn Gap.crossed_by(self, a: Point, b: Point) -> Hand? {

@@ -125,3 +125,13 @@ test "rejects gaps that cross each other" {
 
   expect not shows(ropes, Diagram(List.filled(3, Ring { strands: [] }), crossings))
 }
+
+test "a number or an arrow has no room in a gap, or on another mark" {
+  rope = Rope { arcs: [[vec2(17.0, 0.0), vec2(0.0, 90.0), vec2(-17.0, 0.0)]] }
+  apart = Marks { number: vec2(40.0, 0.0), arrow: vec2(-40.0, 0.0), heading: vec2(1.0, 0.0) }
+  expect have_room([apart], [rope])
+  expect not have_room([Marks { ..apart, number: vec2(20.0, 0.0) }], [rope])
+  expect not have_room([Marks { ..apart, arrow: vec2(0.0, 12.0) }], [rope])
+  expect not have_room([Marks { ..apart, arrow: vec2(58.0, 0.0) }], [rope])
+  expect not have_room([apart, Marks { ..apart, number: vec2(0.0, 90.0) }], [rope])
+}

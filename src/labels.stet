@@ -3,7 +3,7 @@ import unicode
 import vectors { vec2 }
 import ./diagram { Crossing }
 import ./geometry { Point }
-import ./inspection { Gap, rope_width }
+import ./inspection { rope_width }
 import ./picture { Picture }
 
 pub const font_size = 12.0
@@ -24,11 +24,11 @@ pub fn Label.anchor_point(self) -> Point { @center + vec2(@anchor.side * @half_s
 const short_name = 5
 
 // What a label has to keep away from.
-data Obstacles { gaps: List<Gap>, crossings: List<Point>, labels: List<Label> = [] }
+data Obstacles { gaps: List<Point>, crossings: List<Point>, labels: List<Label> = [] }
 
 pub fn place(drawn: Picture, labeled: [Crossing]) -> List<Label> {
   var obstacles = Obstacles {
-    gaps: inspection.gaps_of(drawn.ropes),
+    gaps: inspection.gaps_of(drawn.ropes).flat_map(gap => gap.paper()),
     crossings: drawn.diagram.crossings.map(crossing => drawn.course.place_of(crossing)),
   }
 
@@ -99,18 +99,11 @@ fn ways_to_write(words: Str, spots: [Point]) -> List<Label> {
 fn Obstacles.leave_room_for(self, label: Label, crossing: Point) -> Bool {
   reach = label.distance_to(crossing) + rope_width / 2.0
   @crossings.all(other => other == crossing or label.distance_to(other) > reach)
-    and @gaps.all(gap => not label.hides(gap))
+    and @gaps.all(point => label.distance_to(point) >= rope_width / 2.0)
 }
 
 fn Obstacles.has_label_near(self, label: Label) -> Bool {
   @labels.any(other => label.distance_to(other.center, other.half_size) <= 2.0)
-}
-
-// The round ends of the cut rope fill the first and last parts of a gap.
-fn Label.hides(self, gap: Gap) -> Bool {
-  [0.2, 0.35, 0.5, 0.65, 0.8].any(
-    share => @distance_to(gap.from.mix(gap.to, share)) < rope_width / 2.0
-  )
 }
 
 // To a point, or to a box around it.

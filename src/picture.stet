@@ -4,7 +4,7 @@ import vectors { vec2 }
 import ./curve { Curve }
 import ./diagram { Crossing, Diagram, Pass }
 import ./geometry { Point }
-import ./inspection { Rope, longest_step, rope_width }
+import ./inspection { Marks, Rope, longest_step, rope_width }
 import ./packing
 import ./poses { Pose }
 
@@ -12,9 +12,10 @@ import ./poses { Pose }
 pub type Picture {
   pub readonly diagram: Diagram,
   pub readonly ropes: List<Rope>,
+  pub readonly marks: List<Marks>,  // for each ring, or none for a knot
   pub readonly course: Course,
 }
-  claim inspection.shows(@ropes, @diagram)
+  claim inspection.shows(@ropes, @diagram) and inspection.have_room(@marks, @ropes)
 
 // The uncut curve of each ring, and the time at which it makes each of its passes.
 pub data Course { size: Point, curves: List<Curve>, times: Map<Pass, F64> }
@@ -37,7 +38,10 @@ pub fn draw(diagram: Diagram, pieces: [Pose]) -> Picture {
   for scale in scales {
     course = Course(diagram, pieces, scale)
     ropes = course.cut_gaps(diagram.crossings)
-    if inspection.shows(ropes, diagram) { return Picture { diagram, ropes, course } }
+    marks = course.marks()
+    if inspection.shows(ropes, diagram) and inspection.have_room(marks, ropes) {
+      return Picture { diagram, ropes, marks, course }
+    }
   }
 
   fail TooCrowded {}
@@ -129,8 +133,24 @@ pub fn Course.beside(self, crossing: Crossing) -> List<Point> {
   )
 }
 
+// Each ring's number and direction, which its linking numbers refer to.
+fn Course.marks(self) -> List<Marks> {
+  var marks = List<Marks>()
+  if @curves.size == 1 { return marks }
+  for ring, [number_time, arrow_time] in @open_stretches() {
+    curve = @curves[ring]
+    marks.push(Marks {
+      number: curve.at(number_time),
+      arrow: curve.at(arrow_time),
+      heading: curve.heading(arrow_time),
+    })
+  }
+
+  marks
+}
+
 // For each ring, the times at the middles of its two longest strands, where marks have most room.
-pub fn Course.open_stretches(self) -> List<[F64; 2]> {
+fn Course.open_stretches(self) -> List<[F64; 2]> {
   var passes = List.filled(@curves.size, List<F64>())
   for pass, time in @times { passes[pass.ring].push(time) }
   List.filled_by(@curves.size, ring => {
