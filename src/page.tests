@@ -95,6 +95,15 @@ fn expect_gaps_clear(panel: Panel) {
   }
 }
 
+// No label is written across a ring's number or its arrow.
+fn expect_marks_legible(panel: Panel) {
+  labels = panel.marks.filter(mark => mark is :words(_)).map(mark => mark.bounds())
+  for mark in panel.marks.filter(mark => mark is :badge(_) | :arrow(_)) {
+    center = Bounds.around([mark.bounds().center()])
+    expect labels.all(label => label.distance_to(center) >= 8.0)
+  }
+}
+
 // What the report says, by the rings' numbers.
 data Report { strands: Map<Int, Text> = Map(), linking_numbers: Map<(Int, Int), Int> = Map() }
 
@@ -265,4 +274,10 @@ test "no mark hides a gap, however small and crowded the rings are" {
     Sprout { seed: u32(each(10..13)), crossings: 40, reach: 4 }.text(),
   )
   expect_gaps_clear(only_panel(list, label_all: true))
+}
+
+test "a long name isn't written across a ring's number" {
+  list =
+    with_names("f h* a i\nh b g a*\nj c i d*\nc e b* f\nj d* g e", "-a-rather-long-crossing-name")
+  expect_marks_legible(only_panel(list, label_all: true))
 }
