@@ -195,6 +195,7 @@ fn expect_sound_page(list: Str, settings: Settings) {
   for panel in parts.panels {
     expect_ropes_apart(panel)
     expect_gaps_clear(panel)
+    expect_marks_legible(panel)
     expect_reported_links(panel, report)
     if settings.label_all { expect_listed_walks(panel, report, list) }
   }
@@ -267,17 +268,30 @@ test "a small ring's arrow and number hide no gap" {
   expect_gaps_clear(only_panel(samples.nested_chain(30)))
 }
 
-test "no mark hides a gap, however small and crowded the rings are" {
+test "no mark hides a gap or another mark, however small and crowded the rings are" {
   set_time_limit(120s)
   list = each(
     samples.nested_chain(each(12, 18, 24)),
     Sprout { seed: u32(each(10..13)), crossings: 40, reach: 4 }.text(),
   )
-  expect_gaps_clear(only_panel(list, label_all: true))
+  panel = only_panel(list, label_all: true)
+  expect_gaps_clear(panel)
+  expect_marks_legible(panel)
 }
 
 test "a long name isn't written across a ring's number" {
   list =
     with_names("f h* a i\nh b g a*\nj c i d*\nc e b* f\nj d* g e", "-a-rather-long-crossing-name")
   expect_marks_legible(only_panel(list, label_all: true))
+}
+
+test "names of any length hide no gap, number or arrow" {
+  set_time_limit(120s)
+  seed = each(0..30)
+  scribble = Scribble { seed: u32(400 + seed), rings: 2 + seed % 2, corners: 4 }
+  list = with_names(scribble.text(), "-{"x".repeat(seed)}")
+  panel = only_panel(list, label_all: true)
+  expect_gaps_clear(panel)
+  expect_marks_legible(panel)
+  expect Picture.of(panel).names(panel.marks).all(name => name is not none)
 }
