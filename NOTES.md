@@ -17,7 +17,7 @@
 - Parts that don't cross each other are drawn side by side, even if one lay inside the other a step earlier.
 - The outside is a region with many corners and little nesting, chosen for the last picture. Earlier steps keep it where they can, so `--show given` may look different from the first of the steps.
 - Rings are numbered by first mention, with plain rings last. A crossing with no name is `#3` if it's the third.
-- A crossing's label is placed clear of the underpasses, and may lie on a rope. A name that has no such place is cut short with `…`. In a crowded picture, short labels may touch each other.
+- A crossing's label is placed clear of the underpasses, the rings' numbers and the arrows, and may lie on a rope. A name that has no such place is cut short with `…`, and left out if even that has none. In a crowded picture, short labels may touch each other.
 - With more than eight rings, the pairs that never cross share one line of the report.
 - Lines end with LF or CR LF. Any other line break is refused, even in a comment.
 - An empty list is refused, and so are control characters outside comments and two crossings with one name. A crossing can't be named `title` or `ring`.

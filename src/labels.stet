@@ -1,9 +1,9 @@
-// Finds a place for each crossing's name, where it hides no underpass.
+// Finds a place for each crossing's name, where it hides no underpass, ring number or arrow.
 import unicode
 import vectors { vec2 }
 import ./diagram { Crossing }
 import ./geometry { Point }
-import ./inspection { rope_width }
+import ./inspection { mark_reach, rope_width }
 import ./picture { Picture }
 
 pub const font_size = 12.0
@@ -24,17 +24,26 @@ pub fn Label.anchor_point(self) -> Point { @center + vec2(@anchor.side * @half_s
 const short_name = 5
 
 // What a label has to keep away from.
-data Obstacles { gaps: List<Point>, crossings: List<Point>, labels: List<Label> = [] }
+data Obstacles {
+  gaps: List<Point>,
+  marks: List<Point>,
+  crossings: List<Point>,
+  labels: List<Label> = [],
+}
 
 pub fn place(drawn: Picture, labeled: [Crossing]) -> List<Label> {
   var obstacles = Obstacles {
     gaps: inspection.gaps_of(drawn.ropes).flat_map(gap => gap.paper()),
+    marks: drawn.marks.flat_map(ring => ring.centers()),
     crossings: drawn.diagram.crossings.map(crossing => drawn.course.place_of(crossing)),
   }
 
   for crossing in labeled {
-    label =
-      obstacles.fit(crossing.name, drawn.course.place_of(crossing), drawn.course.beside(crossing))
+    label = obstacles.fit(
+      crossing.name,
+      drawn.course.place_of(crossing),
+      drawn.course.beside(crossing),
+    ) else continue
     obstacles.labels.push(label)
   }
 
@@ -51,8 +60,8 @@ pub fn overhang(labels: [Label], width: F64) -> F64 {
   most
 }
 
-// Tries less and less of the name, until there's room for it.
-fn Obstacles.fit(self, name: Str, crossing: Point, spots: [Point]) -> Label {
+// Tries less and less of the name, until there's room for it. There may be none at all.
+fn Obstacles.fit(self, name: Str, crossing: Point, spots: [Point]) -> Label? {
   letters = name.char_list()
   var length = letters.size
   loop {
@@ -73,7 +82,7 @@ fn Obstacles.fit(self, name: Str, crossing: Point, spots: [Point]) -> Label {
         return label
       }
 
-      if length == 1 { return choices[0] }
+      if length == 1 { return none }
     }
 
     length = if length <= short_name { length - 1 } else { max(length * 3 / 4, short_name) }
@@ -95,11 +104,12 @@ fn ways_to_write(words: Str, spots: [Point]) -> List<Label> {
   })
 }
 
-// The label has to be clear of the gaps, and nearest to its own crossing.
+// The label has to be clear of the gaps and marks, and nearest to its own crossing.
 fn Obstacles.leave_room_for(self, label: Label, crossing: Point) -> Bool {
   reach = label.distance_to(crossing) + rope_width / 2.0
   @crossings.all(other => other == crossing or label.distance_to(other) > reach)
     and @gaps.all(point => label.distance_to(point) >= rope_width / 2.0)
+    and @marks.all(center => label.distance_to(center) >= mark_reach)
 }
 
 fn Obstacles.has_label_near(self, label: Label) -> Bool {
