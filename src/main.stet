@@ -26,6 +26,7 @@ claim before sheet.render(given, _) {
 
 // So a list that's refused leaves no output.
 claim before io.save_or_print(_, _) { sheet.render returned _ }
+claim never uses files except [files.read, io.save_or_print]
 
 fn run(options: Options) {
   input = io.reader_or_stdin(options.file?.path()).read_all()
