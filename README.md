@@ -70,17 +70,20 @@ None of the proofs says that the program finishes, or that it never panics.
 
 Before a picture is written, its ropes are read back from their points alone. They must show exactly
 the diagram's crossings, in order along each ring, with the right rope on top and not mirrored, with a
-clear gap at each underpass and no touching. It's proved that no picture skips this check. The check
-itself is only tested, with wrong pictures that it has to reject. It doesn't see the SVG, or the
-labels, arrows, shading and ring numbers, which are added afterward.
+clear gap at each underpass and no touching. The places of the ring numbers and arrows must be clear
+of the gaps and of each other. It's proved that no picture skips this check. The check itself is only
+tested, with wrong pictures that it has to reject. It doesn't see the SVG, or the labels and shading,
+which are added afterward.
 
 ### Only tested
 
 These tests read the finished SVG, for the examples and for lists that are read from random polygons.
-- A picture is found, and it reads back as the list's own text.
+- A picture is found, and it reads back as the list's own text. One is also found for lopsided lists,
+  such as a nest of loops at the end of a twisted tail.
 - Each picture has room on the page, apart from its caption and its neighbors. There's paper between
-  the ropes at the width that they're stroked, and no label, arrow or ring number hides a gap. The
-  width of a text is a guess, since the viewer chooses the font.
+  the ropes at the width that they're stroked, and no label, arrow or ring number hides a gap. No
+  label lies on an arrow or a ring number. The width of a text is a guess, since the viewer chooses
+  the font.
 - The report's linking numbers are those of the ropes that bear its numbers, going by their arrows.
   The ropes pass their labels in the list's order.
 - Each step shades and names just the crossings that the next one lacks.
@@ -94,7 +97,8 @@ These test the two theorems as they're used here.
 
 A knot from the tables takes about a tenth of a second, and one picture of 2,280 crossings half a
 minute. Loops nested inside loops cost most: a spiral of 60 kinks has 31 pictures, and takes 40
-seconds on four cores.
+seconds on four cores. A spiral of 150 takes a minute and a half for one picture, whose ropes are
+hairlines on a huge page, and one of 200 gets no picture.
 
 ## The code
 
