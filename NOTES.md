@@ -1,27 +1,31 @@
 # Notes
 
 ## Open questions
-- The spec gives no notation for a list. README.md has the one that was chosen: four strand names counterclockwise, with a star on the top strand.
-- The spec says that the command "can" simplify. It does so unless asked not to, and its first picture is still the list as given.
-- A linking number's sign depends on which way the rings run, and a list doesn't say. Each ring is taken to run into the crossing at which it's first mentioned.
-- Does the club need loops nested more than about 50 deep? The page grows until the innermost loop is clear, so its ropes become hairlines, and a spiral of 200 kinks gets no picture (exit code 3) though it's flat.
-- The page calls an unnamed crossing `#3`, but a line that's written `#3: a b* c d` is a comment, and is skipped without a warning. Refusing it would also refuse a crossing that was commented out on purpose.
+- What should `--pd` do with a diagram of more than 999,999 strands and loops? Its code would have numbers that can't be read back, against rule 6, so it's refused with exit code 1.
 
 ## Rules that must always hold
 1. Each picture has exactly the crossings in its list, with the right strand on top, and is never the mirror image.
 2. Every underpass has a clear gap, and ropes touch nowhere.
 3. Simplifying never changes the number of rings or their linking numbers.
 4. Simplifying never turns my knot into a different one.
-5. A list that can't lie flat as given is refused, and one that can is accepted.
+5. A list that can't lie flat as given is refused, in every notation and with or without `--pd`. One that can is accepted.
+6. A printed code reads back as the diagram that was printed, never mirrored, with the same ring numbers, directions and linking numbers. Printing it again as given changes nothing.
+7. The page's arrows and linking signs follow a code's or a braid's directions, at every step.
 
 ## Other rules
 - One step removes every kink and pair that it can without using a crossing twice. Ropes are never slid across a crossing, so the last picture may not be the simplest one possible.
 - Parts that don't cross each other are drawn side by side, even if one lay inside the other a step earlier.
 - The outside is a region with many corners and little nesting, chosen for the last picture. Earlier steps keep it where they can, so `--show given` may look different from the first of the steps.
-- Rings are numbered by first mention, with plain rings last. A crossing with no name is `#3` if it's the third.
+- Rings are numbered by first mention in crossing lines, by lowest strand in a PD code, and by leftmost place at the bottom in a braid. `ring:` rings come last. A crossing with no name is `#3` if it's the third, and a code's loops don't count.
+- The report says "has strand 4" of a code's ring, and "starts at place 2" of a braid's. A knot's page has no such line, and no arrow, in any notation.
+- A list has crossing lines, one PD code or one braid. A mixture is refused at the line that makes it one.
+- Blank lines and comments are skipped inside a code too, and a line break there counts as a space. A mistake in a code is reported at its own line, and a bracket that's never closed at the `pd:` line.
+- A number in a code or a braid is ASCII digits, after a `-` if it's negative, and `007` is `7`. `Loop` takes any kind of bracket. A braid's commas stand only between its numbers.
+- A `ring:` can't have the name of a code's strand or loop. With a braid it can have any name.
+- `--pd` with `--show steps` prints the simplified diagram.
 - A crossing's label is placed clear of the underpasses, the rings' numbers and the arrows, and may lie on a rope. A name that has no such place is cut short with `…`, and left out if even that has none. In a crowded picture, short labels may touch each other.
 - With more than eight rings, colors may look alike or repeat, so only the numbers tell rings apart.
 - With more than eight rings, the pairs that never cross share one line of the report.
 - Lines end with LF or CR LF. Any other line break is refused, even in a comment.
-- An empty list is refused, and so are control characters outside comments and two crossings with one name. A crossing can't be named `title` or `ring`.
-- A run that fails leaves the output file as it was, and `--out` may not name a file that holds the list, even if the list came in on standard input.
+- An empty list is refused, and so are control characters outside comments and two crossings with one name. A crossing can't be named `title`, `ring`, `pd` or `braid`.
+- A run that fails leaves the output file as it was, and `--out` may not name a file that holds the list, even with `--pd`, or if the list came in on standard input.

@@ -97,8 +97,8 @@ These test the two theorems as they're used here.
 
 A knot from the tables takes about a tenth of a second, and one picture of 2,280 crossings half a
 minute. Loops nested inside loops cost most: a spiral of 60 kinks has 31 pictures, and takes 40
-seconds on four cores. A spiral of 150 takes a minute and a half for one picture, whose ropes are
-hairlines on a huge page, and one of 200 gets no picture.
+seconds on four cores. The limit is a nest about 50 deep. Past that the ropes become hairlines on a
+huge page, and there may be no picture.
 
 ## The code
 
