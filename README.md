@@ -31,6 +31,20 @@ with no crossings. From a knot table's PD code, write `X[1,5,2,4]` as `1 5* 2 4*
 A ring runs into the crossing at which it's first mentioned. That sets the arrows in the picture and
 the signs of the linking numbers, which may differ from a table's.
 
+## Printing a PD code
+
+    tmp/main examples/tangle.knot --pd -o tmp/simple.knot
+
+`--pd` prints or saves a list in place of the page: the simplified diagram, or with `--show given` the
+given one. It draws nothing, so it never ends with exit code 3, and `--labels` changes nothing.
+
+    title: A trefoil and a ring
+    pd: PD[X[1,5,2,4], X[3,1,4,6], X[5,3,6,2], Loop[7]]
+
+The crossings keep their order, and the loops follow in ring order. Strands are numbered from 1 along
+ring 1 in its direction, then on along ring 2, and so forth. A ring begins with the strand that runs
+into its earliest printed crossing (underneath, if it passes there twice), and a loop takes one number.
+
 ## What's proved, checked and tested
 
 ### Proved

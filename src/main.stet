@@ -2,30 +2,37 @@
 import cli
 import io
 import system
+import ./diagram { Diagram }
 import ./listing
+import ./pd_writer
 import ./picture
 import ./shadow
 import ./sheet
+import ./simplify
 import ./tracing
 
 // Draws a knot or link from a list of its crossings.
 data Options {
   file: cli.FileOrDash?,      // the crossing list (default: standard input)
-  out: cli.FileOrDash?,       // where to save the SVG (default: standard output)
+  out: cli.FileOrDash?,       // where to save the result (default: standard output)
   show: sheet.Show = :steps,  // draw every step of simplifying, or just the first or last
   labels: Bool,               // name every crossing, and not only those about to be removed
+  pd: Bool,                   // write the last diagram that would be shown as a PD code, and no SVG
 }
 
 Options is cli.Cli { file as "FILE", out as "-o --out", show as "--show" }
 
-// What's drawn is the diagram of the list that was read, and only once it's known to lie flat.
-claim before sheet.render(given, _) {
+// What's drawn or printed is the diagram of the list that was read, and only once it's known to lie
+// flat.
+claim before output_for(given, _, _) {
   shadow.refuse_unless_flat(given) returned _
     and any listing.parse(_) returned list { tracing.trace_rings(list) returned given }
 }
 
+claim before sheet.render(given, _) { output_for(given, _, _) called }
+
 // So a list that's refused leaves no output.
-claim before io.save_or_print(_, _) { sheet.render returned _ }
+claim before io.save_or_print(_, _) { output_for returned _ }
 claim never uses files except [files.read, io.save_or_print]
 
 fn run(options: Options) {
@@ -36,9 +43,22 @@ fn run(options: Options) {
   if given.rings.is_empty() { fail EmptyList {} }
   shadow.refuse_unless_flat(given)
   if options.out?.path() is some(out) and holds(out, input) { fail WouldOverwriteList {} }
-  settings = sheet.Settings { title: list.title, show: options.show, label_all: options.labels }
-  svg = sheet.render(given, settings)
-  io.save_or_print(options.out?.path(), add => add(svg))
+  output = output_for(given, list.title, options)
+  io.save_or_print(options.out?.path(), add => add(output))
+}
+
+fn output_for(given: Diagram, title: Text?, options: Options) -> Text {
+  claim if options.pd { sheet.render never called }
+  claim if succeeds { sheet.render returned _ or pd_writer.write returned _ }
+
+  if not options.pd {
+    settings = sheet.Settings { title, show: options.show, label_all: options.labels }
+    return sheet.render(given, settings)
+  }
+
+  if options.show is :given { return pd_writer.write(given, title) }
+  stages = simplify.stages(given)
+  pd_writer.write(stages[stages.size - 1].diagram, title)
 }
 
 // A list that came through a pipe has no name to compare, so this goes by what's in the file.
@@ -63,6 +83,8 @@ fn main() -> u8 {
       listing.BadLine(bad) => report(1, bad.message())
       EmptyList(_) => report(1, "the list has no crossings or rings")
       shadow.NotFlat(refusal) => report(1, refusal.message())
+      pd_writer.TooManyStrands(_) =>
+        report(1, "a PD code has room for only {pd_writer.highest_strand} strands and loops")
       io.Error(e) => report(2, "{e}")
       WouldOverwriteList(_) => report(2, "--out names the list itself")
       picture.TooCrowded(_) => report(3, "the list is sound, but no clear picture of it was found")

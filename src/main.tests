@@ -70,3 +70,27 @@ test "--show chooses the pictures, and --labels names the crossings" with scenar
     expect run_command("hopf --labels").stdout.contains(">B<")
   })
 }
+
+fn printed(list: Str) -> CommandResult { CommandResult { stdout: list } }
+
+test "--pd prints the simplified diagram, or the given one" with scenarios {
+  with_tool(() => {
+    title = "title: A trefoil with a kink, and a ring\n"
+    input = title + "ring: z\nK: a k* k g*\nA: g e* b d*\nB: c a* d f*\nC: e c* f b*\n"
+    options = each("--pd", "--pd --labels", "--pd --show steps", "--pd --show simplified")
+    expect run_command(options, input: input)
+      == printed(title + "pd: PD[X[1,5,2,4], X[3,1,4,6], X[5,3,6,2], Loop[7]]\n")
+    expect run_command("--pd --show given", input: input)
+      == printed(title + "pd: PD[X[1,2,2,3], X[3,7,4,6], X[5,1,6,8], X[7,5,8,4], Loop[9]]\n")
+  })
+}
+
+test "--pd saves with --out, but not over the list, and not if it isn't flat" with scenarios {
+  with_tool(() => {
+    expect run_command("hopf --pd -o code") == CommandResult {}
+    expect run_command("--pd -o code", input: "a b* a b").stderr.contains("can't lie flat")
+    expect read_file("code") == run_command("hopf --pd").stdout
+    expect run_command("hopf --pd -o hopf") == refusal(2, "--out names the list itself")
+    expect read_file("hopf") == hopf
+  })
+}

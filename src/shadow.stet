@@ -134,7 +134,8 @@ pub fn refuse_unless_flat(diagram: Diagram) {
 
 data Exit { pass: Pass, end: Int }
 
-fn strands_between(crossings: [Crossing]) -> List<Strand> {
+// Ring by ring, in the order that each ring runs.
+pub fn strands_between(crossings: [Crossing]) -> List<Strand> {
   proved require passes_differ(crossings)
   claim are_strands(result, crossings)
 
