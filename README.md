@@ -26,10 +26,21 @@ ends belong to the same rope. Put a `*` after one or both ends of the rope that 
     ring: z
 
 Every strand appears twice. The title and the crossings' names are optional, and `ring: z` adds a ring
-with no crossings. From a knot table's PD code, write `X[1,5,2,4]` as `1 5* 2 4*`.
+with no crossings.
 
 A ring runs into the crossing at which it's first mentioned. That sets the arrows in the picture and
-the signs of the linking numbers, which may differ from a table's.
+the signs of the linking numbers. To keep a table's directions, paste its PD code instead.
+
+### A PD code
+
+    title: Borromean rings
+    pd: PD[X[6, 1, 7, 2], X[12, 8, 9, 7], X[4, 12, 1, 11],
+           X[10, 5, 11, 6], X[8, 4, 5, 3], X[2, 9, 3, 10]]
+
+Each innermost pair of brackets (round, square or curly) is a crossing: four strand numbers from 0 to
+999999, with commas between. The first runs in underneath, and the rest follow counterclockwise.
+`Loop[7]` is a ring with no crossings, and needs a number of its own. Around those stand only matching
+brackets, commas, spaces, `PD` and `X`. While a bracket is open, the code continues on the next line.
 
 ## Printing a PD code
 

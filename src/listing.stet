@@ -1,4 +1,5 @@
 // Reads the lines of a crossing list, without asking how they connect.
+import ./pd_reader
 
 // `ends` names the strands counterclockwise. The top rope has the ends `top` and `top + 2`.
 pub data Entry { line: Int, name: Text, ends: List<Text>, top: Int }
@@ -6,7 +7,16 @@ pub data Entry { line: Int, name: Text, ends: List<Text>, top: Int }
 
 pub data PlainRing { line: Int, strand: Text }
 
+pub type Notation = crossing_lines | code
+
+// A crossing's strands go counterclockwise from the one that runs in underneath.
+pub type Shape = crossing([Int; 4]) | ring(Int)
+
+// A crossing or a plain ring whose strands have numbers for names.
+pub data Part { line: Int, shape: Shape }
+
 pub data Listing {
+  notation: Notation = :crossing_lines,
   title: Text? = none,
   entries: List<Entry> = [],
   plain_rings: List<PlainRing> = [],
@@ -24,6 +34,8 @@ pub type Mistake =
   | loose_end(Text)
   | overused_strand(Text)
   | ring_name_taken(Text)
+  | mixture
+  | bad_code(pd_reader.Flaw, Int)  // and the line on which the code begins
 
 pub data BadLine { line: Int, mistake: Mistake }
 
@@ -40,21 +52,30 @@ pub fn BadLine.message(self) -> Text {
     :loose_end(strand) => "strand '{strand}' has only one end in the list, and needs two"
     :overused_strand(strand) => "strand '{strand}' already has both of its ends"
     :ring_name_taken(strand) => "a plain ring needs a name of its own, but '{strand}' is in use"
+    :mixture => "a list has crossing lines or one PD code, and can't mix them"
+    :bad_code(flaw, first_line) if first_line == @line => flaw.message()
+    :bad_code(flaw, first_line) => "{flaw.message()} (it begins on line {first_line})"
   }
 
   "line {@line}: {reason}"
 }
 
 pub fn parse(text: Str) -> Listing {
-  var listing = Listing {}, names = Set<Text>()
+  var listing = Listing {}, names = Set<Text>(), code: pd_reader.Reader? = none
   for index, line in text.trim_prefix("\u{feff}").lines() {
     content = line.trim()
     if content.is_empty() or is_comment(content) { continue }
-    listing.add_line(index + 1, content, edit names) catch mistake {
+    listing.add_line(index + 1, content, edit names, edit code) catch Mistake(mistake) {
       fail BadLine { line: index + 1, mistake }
+    }
+
+    if code is some(closed) and not closed.is_open() {
+      listing.add_parts(closed.finish())
+      code = none
     }
   }
 
+  if code is some(unclosed) { fail unclosed.never_closed() }
   listing
 }
 
@@ -64,11 +85,19 @@ fn is_comment(content: Str) -> Bool {
     and not content.chars.any(c => Int(c) is 0x0b..=0x0d | 0x85 | 0x2028 | 0x2029)
 }
 
-fn Listing.add_line(edit self, line: Int, content: Str, edit crossing_names: Set<Text>) {
+// `code` is the PD code that's being read, if one has begun and hasn't ended.
+fn Listing.add_line(
+  edit self,
+  line: Int,
+  content: Str,
+  edit crossing_names: Set<Text>,
+  edit code: pd_reader.Reader?,
+) {
   if content.chars.any(c => is_unprintable(c)) { fail Mistake.unprintable }
+  if edit code is some(reader) { return reader.add_line(line, content) }
   (head, some(rest)) = content.cut(':') else {
-    // No name in a list can begin with #, since that line would be a comment.
-    @entries.push(parse_entry(line, "#{@entries.size + 1}", content))
+    @use_notation(:crossing_lines)
+    @entries.push(parse_entry(line, @next_crossing_name(), content))
     return
   }
 
@@ -79,10 +108,38 @@ fn Listing.add_line(edit self, line: Int, content: Str, edit crossing_names: Set
   } else if name == "ring" {
     [strand] = rest.words().list() else fail Mistake.ring_needs_one_name
     @plain_rings.push(PlainRing { line, strand: parse_name(strand) })
+  } else if name == "pd" {
+    @use_notation(:code)
+    var reader = pd_reader.Reader(line)
+    reader.add_line(line, rest)
+    code = reader
   } else {
+    @use_notation(:crossing_lines)
     if crossing_names.has(name) { fail Mistake.repeated_crossing(name) }
     crossing_names.add(name)
     @entries.push(parse_entry(line, name, rest))
+  }
+}
+
+// Only a crossing's line may follow others of its kind.
+fn Listing.use_notation(edit self, notation: Notation) {
+  if @notation is not :crossing_lines { fail Mistake.mixture }
+  if notation is not :crossing_lines and not @entries.is_empty() { fail Mistake.mixture }
+  @notation = notation
+}
+
+// No name in a list can begin with #, since that line would be a comment.
+fn Listing.next_crossing_name(self) -> Text { "#{@entries.size + 1}" }
+
+fn Listing.add_parts(edit self, parts: [Part]) {
+  for Part { line, shape } in parts {
+    match shape {
+      :crossing(numbers) => {
+        ends = numbers.map(number => "{number}")
+        @entries.push(Entry { line, name: @next_crossing_name(), ends, top: 1 })
+      }
+      :ring(number) => @plain_rings.push(PlainRing { line, strand: "{number}" })
+    }
   }
 }
 

@@ -53,3 +53,17 @@ test "whatever ends a line in an editor, the list is read in full or refused" {
 
   expect found == parse(lines.join("\n"))
 }
+
+test "a list has crossing lines or one code" {
+  lines = ["a b* c d", "A: e f* g h", "pd: X[1,3,2,4]", "pd: Loop[7]"]
+  (first, second) = (each(0..lines.size), each(0..lines.size))
+  if first < 2 and second < 2 { return }
+  expect parse("{lines[first]}\nring: z\n{lines[second]}") fails BadLine {
+    line: 3,
+    mistake: :mixture,
+  }
+}
+
+test "a code ends with the line on which its brackets are closed" {
+  expect parse("pd: X[1,3,2,4],\nX[3,1,4,2]") fails BadLine { line: 2, mistake: :mixture }
+}

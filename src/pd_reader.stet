@@ -1,0 +1,123 @@
+// Reads the crossings and loops of a PD code, which may take several lines.
+import scan
+import ./listing { BadLine, Part }
+import ./pd_writer { highest_strand }
+
+pub type Flaw =
+  | empty
+  | stray(Text)
+  | number_too_high(Text)
+  | unmatched_bracket
+  | unclosed_bracket
+  | bad_crossing
+  | bad_loop
+
+pub fn Flaw.message(self) -> Text {
+  match self {
+    :empty => "the PD code has no crossings or loops"
+    :stray(word) => "'{word}' can't be part of a PD code"
+    :number_too_high(digits) => "a strand's number is from 0 to {highest_strand}, but not {digits}"
+    :unmatched_bracket => "a closing bracket has no opening one that matches it"
+    :unclosed_bracket => "the PD code has a bracket that's never closed"
+    :bad_crossing => "a crossing is four numbers in brackets, as in 'X[1,5,2,4]'"
+    :bad_loop => "a loop has one number, as in 'Loop[7]'"
+  }
+}
+
+type Token = open | close | comma | number(Int) | loop_word | label
+
+// `awaited` has the closing bracket for each one that's open.
+pub type Reader { first_line: Int, tokens: List<(Token, Int)> = [], awaited: List<u8> = [] }
+
+pub fn Reader.new(first_line: Int) -> Reader { Reader { first_line } }
+
+// While a bracket is open, the code continues on the next line.
+pub fn Reader.is_open(self) -> Bool { not @awaited.is_empty() }
+
+pub fn closing_bracket(opening: u8) -> u8? {
+  match opening {
+    '(' => ')'
+    '[' => ']'
+    '{' => '}'
+    else => none
+  }
+}
+
+const digit_set = ascii_set("0123456789")
+const separators = ascii_set("()[]\{}, \t")
+
+pub fn Reader.add_line(edit self, line: Int, text: Str) {
+  var scanner = scan.new(text)
+  while scanner.skip_to_token() is some(first) {
+    token = @next_token(edit scanner, first) catch flaw { fail @refusal(line, flaw) }
+    @tokens.push((token, line))
+  }
+}
+
+fn Reader.next_token(edit self, edit scanner: scan.Scanner, first: u8) -> Token {
+  if closing_bracket(first) is some(closing) {
+    _ = scanner.next()
+    @awaited.push(closing)
+    return :open
+  }
+
+  if first is ')' | ']' | '}' {
+    _ = scanner.next()
+    if @awaited.pop() != first { fail Flaw.unmatched_bracket }
+    return :close
+  }
+
+  if scanner.eat(",") { return :comma }
+  if scanner.eat("Loop") { return :loop_word }
+  if scanner.eat("PD") or scanner.eat("X") { return :label }
+  if not first.is_digit() { fail Flaw.stray(scanner.eat_until_one_of(separators)) }
+  digits = scanner.eat_while(digit_set)
+  :number(digits.parse_digits_max(10, highest_strand) else fail Flaw.number_too_high(digits))
+}
+
+pub fn Reader.never_closed(self) -> BadLine { @refusal(@first_line, :unclosed_bracket) }
+
+pub fn Reader.finish(self) -> List<Part> {
+  tokens = @tokens.map(((token, _)) => token)
+  var parts = List<Part>(), at = 0
+  while at < tokens.size {
+    line = @tokens[at].1
+    match tokens[at..] {
+      [
+        :open,
+        :number(a),
+        :comma,
+        :number(b),
+        :comma,
+        :number(c),
+        :comma,
+        :number(d),
+        :close,
+        ..,
+      ] => {
+        parts.push(Part { line, shape: :crossing([a, b, c, d]) })
+        at += 9
+      }
+      [:loop_word, :open, :number(strand), :close, ..] => {
+        parts.push(Part { line, shape: :ring(strand) })
+        at += 4
+      }
+      [:loop_word, ..] => fail @refusal(line, :bad_loop)
+      [:number(_), ..] => fail @refusal(line, :bad_crossing)
+      [:open, ..] if is_innermost(tokens[at + 1..]) => fail @refusal(line, :bad_crossing)
+      else => at += 1
+    }
+  }
+
+  if parts.is_empty() { fail @refusal(@first_line, :empty) }
+  parts
+}
+
+// Whether a pair of brackets has no others in it, going by what follows its opening one.
+fn is_innermost(rest: [Token]) -> Bool {
+  rest.first_where(token => token is :open | :close) is some(:close)
+}
+
+fn Reader.refusal(self, line: Int, flaw: Flaw) -> BadLine {
+  BadLine { line, mistake: :bad_code(flaw, @first_line) }
+}
