@@ -42,6 +42,10 @@ Each innermost pair of brackets (round, square or curly) is a crossing: four str
 `Loop[7]` is a ring with no crossings, and needs a number of its own. Around those stand only matching
 brackets, commas, spaces, `PD` and `X`. While a bracket is open, the code continues on the next line.
 
+A ring runs as its underpasses say, whatever its numbering, and the code is refused if they disagree.
+A ring that never goes under runs along its lowest strand into the first crossing that lists that
+strand.
+
 ## Printing a PD code
 
     tmp/main examples/tangle.knot --pd -o tmp/simple.knot

@@ -20,6 +20,7 @@ pub data Listing {
   title: Text? = none,
   entries: List<Entry> = [],
   plain_rings: List<PlainRing> = [],
+  numbers: Map<Text, Int> = Map(),  // of the strands in a code
 }
 
 pub type Mistake =
@@ -34,6 +35,7 @@ pub type Mistake =
   | loose_end(Text)
   | overused_strand(Text)
   | ring_name_taken(Text)
+  | two_directions(Text, Text)
   | mixture
   | bad_code(pd_reader.Flaw, Int)  // and the line on which the code begins
 
@@ -52,6 +54,8 @@ pub fn BadLine.message(self) -> Text {
     :loose_end(strand) => "strand '{strand}' has only one end in the list, and needs two"
     :overused_strand(strand) => "strand '{strand}' already has both of its ends"
     :ring_name_taken(strand) => "a plain ring needs a name of its own, but '{strand}' is in use"
+    :two_directions(one, other) =>
+      "the underpasses at {one} and {other} disagree about their ring's direction"
     :mixture => "a list has crossing lines or one PD code, and can't mix them"
     :bad_code(flaw, first_line) if first_line == @line => flaw.message()
     :bad_code(flaw, first_line) => "{flaw.message()} (it begins on line {first_line})"
@@ -135,12 +139,22 @@ fn Listing.add_parts(edit self, parts: [Part]) {
   for Part { line, shape } in parts {
     match shape {
       :crossing(numbers) => {
-        ends = numbers.map(number => "{number}")
+        ends = numbers.map(number => @numbered_strand(number))
         @entries.push(Entry { line, name: @next_crossing_name(), ends, top: 1 })
       }
-      :ring(number) => @plain_rings.push(PlainRing { line, strand: "{number}" })
+      :ring(number) => {
+        strand = @numbered_strand(number)
+        @plain_rings.push(PlainRing { line, strand })
+      }
     }
   }
+}
+
+// Records a strand's number, and returns its name.
+fn Listing.numbered_strand(edit self, number: Int) -> Text {
+  name: Text = "{number}"
+  @numbers[name] = number
+  name
 }
 
 fn parse_entry(line: Int, name: Str, text: Str) -> Entry {

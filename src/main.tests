@@ -94,3 +94,16 @@ test "--pd saves with --out, but not over the list, and not if it isn't flat" wi
     expect read_file("hopf") == hopf
   })
 }
+
+test "refuses a code whose underpasses disagree, or that can't lie flat" with scenarios {
+  with_tool(() => {
+    options = each("", "--pd", "--pd --show given")
+    expect run_command(options, input: "pd: [[2,4,1,5],[3,1,4,6],[5,3,6,2]]\n")
+      == refusal(1, "line 1: the underpasses at #1 and #2 disagree about their ring's direction")
+    expect run_command(options, input: `pd: {{1,3,2,4},{2,4,3,1}}`) == refusal(
+      1,
+      "this list can't lie flat as given: the strands connected to crossing #1 make 2 regions, "
+        + "where a flat picture has 4. Check that each crossing's ends are in counterclockwise order",
+    )
+  })
+}

@@ -60,15 +60,17 @@ pub spec fn is_used(entered: [Pass?], end: Int) -> Bool {
   is_entered(entered, end) or is_entered(entered, across(end))
 }
 
-// Each route starts at the first end that no earlier one has used.
-pub fn follow(others: [Int]) -> Routes {
+// Each route starts at the first of `starts` that no earlier one has used.
+pub fn follow(others: [Int], starts: [Int]) -> Routes {
   proved require is_pairing(others)
+  proved require every start in starts { 0 <= start < others.size }
+  proved require every end in 0..others.size { starts.has(end) }
   claim result.entered.size == others.size and is_index(result.entered, result.routes)
   claim every route in result.routes { is_closed(route, others) }
   claim every end in 0..others.size { is_used(result.entered, end) }
 
   var routes = List<List<Int>>(), entered = List<Pass?>.filled(others.size, none)
-  for start in 0..others.size {
+  for start in starts {
     invariant entered.size == others.size and is_index(entered, routes)
 
     if entered[start] is none and entered[opposite(start)] is none {

@@ -1,17 +1,18 @@
 // Follows a list's strands from crossing to crossing, to find its rings.
 import ./diagram { Crossing, Diagram, Hand, Pass, Ring, follows, has_pass }
+import ./directions
 import ./listing { Entry, Listing }
 import ./pairing { are_partners, has_two_ends_each, plain_rings_are_apart, strand_at }
 import ./routes { across, is_closed, is_entered, is_index, is_used, opposite }
 
-// Each ring runs into the crossing at which it's first mentioned.
 pub fn trace_rings(list: Listing) -> Diagram {
   claim succeeds == (has_two_ends_each(list) and plain_rings_are_apart(list))
   claim if succeeds { has_listed_crossings(result.rings, result.crossings, list) }
   claim if succeeds { has_listed_rings(result.rings, result.crossings, list) }
 
   others = pairing.other_ends(list)
-  traced = routes.follow(others)
+  traced = routes.follow(others, directions.starts(list))
+  directions.refuse_disagreement(list, traced)
   var rings = traced.routes.map(route => ring_along(list, route))
   rings.append(list.plain_rings.map(ring => Ring { strands: [ring.strand] }))
   prove every end in 0..others.size {
