@@ -44,7 +44,7 @@ brackets, commas, spaces, `PD` and `X`. While a bracket is open, the code contin
 
 A ring runs as its underpasses say, whatever its numbering, and the code is refused if they disagree.
 A ring that never goes under runs along its lowest strand into the first crossing that lists that
-strand.
+strand. Rings, loops included, are numbered in order of their lowest strands, which the report gives.
 
 ## Printing a PD code
 

@@ -5,9 +5,13 @@
 
 // `strands` names the stretches between the ring's crossings in the list as given, in the order
 // that the ring runs through them. A ring with no crossings has one.
-pub data Ring { strands: List<Text> }
+pub data Ring { strands: List<Text>, lowest: Lowest? = none }
 
-// The ring's first strand in the list, which is the one that leads into its first pass.
+// What a ring was numbered by, if it's from a code.
+pub type Lowest = strand(Int)
+
+// The strand that leads into the ring's first pass, which in crossing lines is its first in the
+// list.
 pub fn Ring.name(self) -> Str { @strands[@strands.size - 1] }
 
 // One trip through a crossing, which the ring leaves by its strand number `position`.

@@ -1,7 +1,7 @@
 // The part of the page that says how each pair of rings links.
 import vectors { vec2 }
 import ./artwork
-import ./diagram { Diagram }
+import ./diagram { Diagram, Ring }
 import ./typesetting { Block, column, rows, text_block }
 
 // With more rings than this, the pairs that never cross share one line.
@@ -10,10 +10,7 @@ const most_rings_listed_in_full = 8
 pub fn report(diagram: Diagram, width: F64) -> Block {
   heading = text_block(diagram.rings.size.with_noun("ring", "rings"), :heading)
   if diagram.rings.size == 1 { return heading }
-  key = List.filled_by(
-    diagram.rings.size,
-    ring => entry([ring], "has strand {diagram.rings[ring].name()}"),
-  )
+  key = List.filled_by(diagram.rings.size, ring => entry([ring], whereabouts(diagram.rings[ring])))
   pairs = pairs_to_list(diagram)
   verdicts = pairs.map(((a, b)) => entry([a, b], verdict(diagram.linking_number(a, b))))
   var notes = List<Block>()
@@ -30,6 +27,14 @@ pub fn report(diagram: Diagram, width: F64) -> Block {
   }
 
   column([heading, rows(key, width, 10.0), rows(verdicts, width, 10.0), column(notes, 0.0)], 14.0)
+}
+
+// Where to find a ring in the list.
+fn whereabouts(ring: Ring) -> Text {
+  match ring.lowest {
+    some(:strand(number)) => "has strand {number}"
+    none => "has strand {ring.name()}"
+  }
 }
 
 fn pairs_to_list(diagram: Diagram) -> List<(Int, Int)> {

@@ -25,3 +25,10 @@ test "with many rings, the pairs that never cross share a line" {
   words = words_of(samples.hopf + List.filled_by(7, i => "ring: r{i}\n").join(""))
   expect words.contains("r6 1 2 linking number −1 The other pairs never cross")
 }
+
+test "gives the lowest strand of each ring in a code" {
+  expect words_of("pd: X[8,40,7,5], X[40,8,5,7], Loop[6]\nring: z").starts_with(
+    "4 rings 1 has strand 5 2 has strand 6 3 has strand 7 4 has strand z "
+      + "1 2 linking number 0 1 3 linking number +1 "
+  )
+}

@@ -4,6 +4,7 @@ import io
 import system
 import ./diagram { Diagram }
 import ./listing
+import ./numbering
 import ./pd_writer
 import ./picture
 import ./shadow
@@ -25,8 +26,11 @@ Options is cli.Cli { file as "FILE", out as "-o --out", show as "--show" }
 // What's drawn or printed is the diagram of the list that was read, and only once it's known to lie
 // flat.
 claim before output_for(given, _, _) {
-  shadow.refuse_unless_flat(given) returned _
-    and any listing.parse(_) returned list { tracing.trace_rings(list) returned given }
+  shadow.refuse_unless_flat(given) returned _ and any listing.parse(_) returned list {
+    any numbering.number_rings(same_list, traced) returned numbered {
+      identical(same_list, list) and numbered == given and tracing.trace_rings(list) returned traced
+    }
+  }
 }
 
 claim before sheet.render(given, _) { output_for(given, _, _) called }
@@ -39,7 +43,7 @@ fn run(options: Options) {
   input = io.reader_or_stdin(options.file?.path()).read_all()
   text = input.utf8() else fail NotText {}
   list = listing.parse(text)
-  given = tracing.trace_rings(list)
+  given = numbering.number_rings(list, tracing.trace_rings(list))
   if given.rings.is_empty() { fail EmptyList {} }
   shadow.refuse_unless_flat(given)
   if options.out?.path() is some(out) and holds(out, input) { fail WouldOverwriteList {} }

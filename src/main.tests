@@ -107,3 +107,19 @@ test "refuses a code whose underpasses disagree, or that can't lie flat" with sc
     )
   })
 }
+
+test "--pd numbers a code afresh, and keeps its rings' order and directions" with scenarios {
+  with_tool(() => {
+    title = "title: Borromean rings\n"
+    borromean = "pd: PD[X[6, 1, 7, 2], X[12, 8, 9, 7], X[4, 12, 1, 11],\n"
+      + "       X[10, 5, 11, 6], X[8, 4, 5, 3], X[2, 9, 3, 10]]\n"
+    expect run_command("--pd", input: title + borromean) == printed(
+      title
+        + "pd: PD[X[5,1,6,2], X[9,7,10,6], X[4,9,1,12], X[11,8,12,5], X[7,4,8,3], X[2,10,3,11]]\n"
+    )
+
+    input = "pd: [(30,10,20,9), (20,10,30,9), Loop[0]]\nring: z\n"
+    expect run_command("--pd --show given", input: input)
+      == printed("pd: PD[X[4,3,5,2], X[5,3,4,2], Loop[1], Loop[6]]\n")
+  })
+}

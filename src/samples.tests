@@ -3,6 +3,7 @@ import random
 import vectors { Vec2, vec2 }
 import ./diagram { Diagram }
 import ./listing
+import ./numbering
 import ./tracing
 
 pub const trefoil: Str = embed "../examples/trefoil.knot"
@@ -13,7 +14,10 @@ pub const whitehead: Str = embed "../examples/whitehead.knot"
 pub const borromean: Str = embed "../examples/borromean.knot"
 pub const tangle: Str = embed "../examples/tangle.knot"
 
-pub fn diagram_of(text: Str) -> Diagram { tracing.trace_rings(listing.parse(text)) }
+pub fn diagram_of(text: Str) -> Diagram {
+  list = listing.parse(text)
+  numbering.number_rings(list, tracing.trace_rings(list))
+}
 
 // Every way to join up the ends of `count` crossings, flat or not. Each gives every end's partner.
 pub fn all_pairings(count: Int) -> List<List<Int>> { completions(List.filled(4 * count, -1)) }
