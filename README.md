@@ -14,6 +14,11 @@ was found.
 
 ## Writing a list
 
+A list has crossing lines, one PD code or one braid. `title:`, comments and `ring:` go with any of
+them, and `ring:` rings come last. A code's or a braid's crossings are `#1`, `#2` and so on.
+
+### Crossing lines
+
 Name each strand, which is a stretch of rope from one crossing to the next. Then write a line for
 each crossing, with its four strand ends in **counterclockwise** order, starting anywhere. Opposite
 ends belong to the same rope. Put a `*` after one or both ends of the rope that lies on top.
@@ -45,6 +50,20 @@ brackets, commas, spaces, `PD` and `X`. While a bracket is open, the code contin
 A ring runs as its underpasses say, whatever its numbering, and the code is refused if they disagree.
 A ring that never goes under runs along its lowest strand into the first crossing that lists that
 strand. Rings, loops included, are numbered in order of their lowest strands, which the report gives.
+
+### A braid
+
+    title: Figure-eight knot
+    braid: 1 -2 1 -2
+
+A braid is on one line: whole numbers from −99 to 99, never 0, with spaces or commas between,
+optionally in one pair of brackets. Ropes run upward in places numbered from 1 on the left, with one
+more place than the largest number, ignoring signs. The first crossing is at the bottom. `2` crosses
+the ropes in places 2 and 3 with the one from the left on top, which is right-handed, and `-2` puts the
+other on top.
+
+Each place's top is joined to its bottom, so an untouched place is a plain ring. Rings, plain ones
+included, are numbered in order of their leftmost places at the bottom, which the report gives.
 
 ## Printing a PD code
 

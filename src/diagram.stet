@@ -7,8 +7,8 @@
 // that the ring runs through them. A ring with no crossings has one.
 pub data Ring { strands: List<Text>, lowest: Lowest? = none }
 
-// What a ring was numbered by, if it's from a code.
-pub type Lowest = strand(Int)
+// What a ring was numbered by, if it's from a code or a braid.
+pub type Lowest = strand(Int) | place(Int)
 
 // The strand that leads into the ring's first pass, which in crossing lines is its first in the
 // list.

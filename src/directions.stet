@@ -11,7 +11,7 @@ pub fn under_entrance(list: Listing, crossing: Int) -> Int {
 // Returns every end, in order of preference. Each ring runs into the first of its own.
 //
 // In crossing lines, that's where the ring is first mentioned. In a code it's an underpass, or for
-// a ring that has none, where its lowest strand is first mentioned.
+// a ring that has none, where its lowest strand is first mentioned. A braid is read as a code.
 pub fn starts(list: Listing) -> List<Int> {
   claim every start in result { 0 <= start < end_count(list) }
   claim every end in 0..end_count(list) { result.has(end) }

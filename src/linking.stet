@@ -33,6 +33,7 @@ pub fn report(diagram: Diagram, width: F64) -> Block {
 fn whereabouts(ring: Ring) -> Text {
   match ring.lowest {
     some(:strand(number)) => "has strand {number}"
+    some(:place(number)) => "starts at place {number}"
     none => "has strand {ring.name()}"
   }
 }

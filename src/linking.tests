@@ -32,3 +32,10 @@ test "gives the lowest strand of each ring in a code" {
       + "1 2 linking number 0 1 3 linking number +1 "
   )
 }
+
+test "gives the leftmost place of each ring in a braid" {
+  expect words_of("braid: 1 4 4\nring: 1").starts_with(
+    "5 rings 1 starts at place 1 2 starts at place 3 3 starts at place 4 4 starts at place 5 "
+      + "5 has strand 1 1 2 linking number 0 "
+  )
+}

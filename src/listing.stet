@@ -1,4 +1,5 @@
 // Reads the lines of a crossing list, without asking how they connect.
+import ./braid
 import ./pd_reader
 
 // `ends` names the strands counterclockwise. The top rope has the ends `top` and `top + 2`.
@@ -7,7 +8,7 @@ pub data Entry { line: Int, name: Text, ends: List<Text>, top: Int }
 
 pub data PlainRing { line: Int, strand: Text }
 
-pub type Notation = crossing_lines | code
+pub type Notation = crossing_lines | code | braid
 
 // A crossing's strands go counterclockwise from the one that runs in underneath.
 pub type Shape = crossing([Int; 4]) | ring(Int)
@@ -20,7 +21,7 @@ pub data Listing {
   title: Text? = none,
   entries: List<Entry> = [],
   plain_rings: List<PlainRing> = [],
-  numbers: Map<Text, Int> = Map(),  // of the strands in a code
+  numbers: Map<Text, Int> = Map(),  // of the strands in a code or a braid
 }
 
 pub type Mistake =
@@ -38,6 +39,7 @@ pub type Mistake =
   | two_directions(Text, Text)
   | mixture
   | bad_code(pd_reader.Flaw, Int)  // and the line on which the code begins
+  | bad_braid(braid.Flaw)
 
 pub data BadLine { line: Int, mistake: Mistake }
 
@@ -56,9 +58,10 @@ pub fn BadLine.message(self) -> Text {
     :ring_name_taken(strand) => "a plain ring needs a name of its own, but '{strand}' is in use"
     :two_directions(one, other) =>
       "the underpasses at {one} and {other} disagree about their ring's direction"
-    :mixture => "a list has crossing lines or one PD code, and can't mix them"
+    :mixture => "a list has crossing lines, one PD code or one braid, and can't mix them"
     :bad_code(flaw, first_line) if first_line == @line => flaw.message()
     :bad_code(flaw, first_line) => "{flaw.message()} (it begins on line {first_line})"
+    :bad_braid(flaw) => flaw.message()
   }
 
   "line {@line}: {reason}"
@@ -117,6 +120,10 @@ fn Listing.add_line(
     var reader = pd_reader.Reader(line)
     reader.add_line(line, rest)
     code = reader
+  } else if name == "braid" {
+    @use_notation(:braid)
+    word = braid.parse(rest) catch flaw { fail Mistake.bad_braid(flaw) }
+    @add_parts(braid.closure(word, line))
   } else {
     @use_notation(:crossing_lines)
     if crossing_names.has(name) { fail Mistake.repeated_crossing(name) }
@@ -150,9 +157,10 @@ fn Listing.add_parts(edit self, parts: [Part]) {
   }
 }
 
-// Records a strand's number, and returns its name.
+// Records a strand's number, and returns its name. A braid's numbers aren't the writer's, so their
+// names have a space, which keeps them apart from any plain ring's.
 fn Listing.numbered_strand(edit self, number: Int) -> Text {
-  name: Text = "{number}"
+  name: Text = if @notation is :braid { "braid {number}" } else { "{number}" }
   @numbers[name] = number
   name
 }

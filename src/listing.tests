@@ -54,8 +54,8 @@ test "whatever ends a line in an editor, the list is read in full or refused" {
   expect found == parse(lines.join("\n"))
 }
 
-test "a list has crossing lines or one code" {
-  lines = ["a b* c d", "A: e f* g h", "pd: X[1,3,2,4]", "pd: Loop[7]"]
+test "a list has crossing lines, one code or one braid" {
+  lines = ["a b* c d", "A: e f* g h", "pd: X[1,3,2,4]", "pd: Loop[7]", "braid: 1 1"]
   (first, second) = (each(0..lines.size), each(0..lines.size))
   if first < 2 and second < 2 { return }
   expect parse("{lines[first]}\nring: z\n{lines[second]}") fails BadLine {

@@ -123,3 +123,22 @@ test "--pd numbers a code afresh, and keeps its rings' order and directions" wit
       == printed("pd: PD[X[4,3,5,2], X[5,3,4,2], Loop[1], Loop[6]]\n")
   })
 }
+
+test "a braid can be simplified, saved as a code and read again" with scenarios {
+  with_tool(() => {
+    write_file("word.knot", "braid: \{1, -1, 3, 3, -4}\n")
+    expect run_command("word.knot --pd -o saved.knot") == CommandResult {}
+    expect run_command("saved.knot --pd --show given")
+      == printed("pd: PD[X[5,4,6,3], X[4,5,3,6], Loop[1], Loop[2]]\n")
+  })
+}
+
+test "refuses a mixture of notations" with scenarios {
+  with_tool(() => {
+    expect run_command("", input: "title: Both\nbraid: 1 -2 1 -2\npd: X[1,3,2,4], X[3,1,4,2]\n")
+      == refusal(
+        1,
+        "line 3: a list has crossing lines, one PD code or one braid, and can't mix them",
+      )
+  })
+}

@@ -1,4 +1,4 @@
-// Puts a code's rings in order of their lowest strands.
+// Puts a code's rings in order of their lowest strands, which in a braid are their leftmost places.
 import ./diagram { Crossing, Diagram, Lowest, Pass, Ring }
 import ./listing { Listing }
 
@@ -14,7 +14,11 @@ pub fn number_rings(list: Listing, traced: Diagram) -> Diagram {
   for number, ring in order { numbers[ring] = number }
   rings = order.map(ring => Ring {
     ..traced.rings[ring],
-    lowest: lowest[ring].map(number => Lowest.strand(number)),
+    lowest: lowest[ring].map(number => if list.notation is :braid {
+      Lowest.place(number)
+    } else {
+      Lowest.strand(number)
+    }),
   })
 
   crossings = traced.crossings.map(crossing => Crossing {

@@ -1,0 +1,77 @@
+// Reads a braid, and joins its top to its bottom.
+import ./listing { Part }
+import ./pd_reader { closing_bracket }
+
+const highest_letter = 99
+
+// n crosses the ropes in places n and n + 1 with the one from the left on top, and -n with the
+// other.
+pub type Letter = Int where it != 0 and -highest_letter <= it <= highest_letter
+
+pub type Flaw = empty | bad_letter(Text) | stray_comma | bad_brackets
+
+pub fn Flaw.message(self) -> Text {
+  match self {
+    :empty => "the braid has no numbers"
+    :bad_letter(word) => "a braid has whole numbers from -{highest_letter} to {highest_letter}, never 0, but not '{word}'"
+    :stray_comma => "a braid's commas go between its numbers"
+    :bad_brackets => "a braid is on one line, and may be in one pair of matching brackets"
+  }
+}
+
+const brackets = ascii_set("()[]\{}")
+const separators = ascii_set(", \t")
+
+pub fn parse(text: Str) -> List<Letter> {
+  inside = without_brackets(text.trim())
+  if inside.find_in(brackets) is not none { fail Flaw.bad_brackets }
+  words = inside.split_in(separators).filter(word => not word.is_empty())
+  if words.is_empty() { fail Flaw.empty }
+  if inside.starts_with(",") or inside.ends_with(",") { fail Flaw.stray_comma }
+  words.map(word => parse_letter(word) else fail Flaw.bad_letter(word))
+}
+
+fn without_brackets(text: Str) -> Str {
+  is_enclosed = text.bytes is [first, .., last] and closing_bracket(first) == last
+  if is_enclosed { text[1..text.size - 1].trim() } else { text }
+}
+
+fn parse_letter(word: Str) -> Letter? {
+  size = try word.trim_prefix("-").parse_digits(10)
+  Letter.of(if word.starts_with("-") { -size } else { size })
+}
+
+// The closed braid, as the parts of a PD code.
+//
+// The strand at the bottom of each place has that place's number, and the rest have higher ones. So
+// a code's rules number the rings by their leftmost places, and run every one of them upward, since
+// the first crossing that lists a bottom strand is the one that it rises into.
+pub fn closure(word: [Letter], line: Int) -> List<Part> {
+  places = 1 + (word.map(letter => letter.abs()).max() else panic("a braid isn't empty"))
+  var topmost = List<Int?>.filled(places + 1, none)
+  for at, letter in word {
+    topmost[letter.abs()] = at
+    topmost[letter.abs() + 1] = at
+  }
+
+  var parts = List<Part>(), rising = List<Int>.filled_by(places + 1, place => place)
+  for at, letter in word {
+    (left, right) = (letter.abs(), letter.abs() + 1)
+    (low_left, low_right) = (rising[left], rising[right])
+    rising[left] = if topmost[left] == at { left } else { places + 2 * at + 1 }
+    rising[right] = if topmost[right] == at { right } else { places + 2 * at + 2 }
+    strands = if letter > 0 {
+      [low_right, rising[right], rising[left], low_left]
+    } else {
+      [low_left, low_right, rising[right], rising[left]]
+    }
+
+    parts.push(Part { line, shape: :crossing(strands) })
+  }
+
+  for place in 1..=places {
+    if topmost[place] is none { parts.push(Part { line, shape: :ring(place) }) }
+  }
+
+  parts
+}

@@ -1,0 +1,42 @@
+import ./diagram { Lowest }
+import ./listing { BadLine }
+import ./samples { diagram_of }
+
+test "reads numbers with spaces or commas between, and one pair of brackets" {
+  text = each(
+    " 1 -2\t99 -99 ",
+    "1,-2, 99 , -99",
+    "[1, -2, 99, -99]",
+    "( 1 -2 99 -99 )",
+    `{1,-02,99,-99}`,
+  )
+  expect parse(text) == [1, -2, 99, -99]
+}
+
+test "a braid has only whole numbers from -99 to 99, and no 0" {
+  word = each("0", "-0", "100", "-100", "99999999999999999999", "1.5", "a", "2*", "-", "--1", "1-2")
+  expect parse("1 {word} 2") fails Flaw.bad_letter(word)
+}
+
+test "names what else is wrong with a braid" {
+  expect parse(each("", " ", "[]", "( , )")) fails Flaw.empty
+  expect parse(each(",1", "[1, ]")) fails Flaw.stray_comma
+  expect parse(each("[", "[1 2", "1 2]", "[1 2)", "[[1 2]]", "[1] [2]")) fails Flaw.bad_brackets
+  expect listing.parse("\nbraid: [1,\n2]") fails BadLine {
+    line: 2,
+    mistake: :bad_braid(:bad_brackets),
+  }
+}
+
+test "a positive number is right-handed, with the rope from the left on top" {
+  (word, sign, top_ring) = each(("1 1", 1, 0), ("-1 -1", -1, 1))
+  hopf = diagram_of("braid: {word}")
+  expect hopf.linking_number(0, 1) == sign
+  expect hopf.crossings.map(c => (c.name, c.hand.sign, Int(c.over.ring)))
+    == [("#1", sign, top_ring), ("#2", sign, 1 - top_ring)]
+}
+
+test "rings are in order of their leftmost places, and a ring: ring may have any name" {
+  expect diagram_of("ring: 1\nbraid: 2 -5 -5\nring: 7").rings.map(ring => ring.lowest)
+    == [1, 2, 4, 5, 6].map(place => some(Lowest.place(place))) + [none, none]
+}
