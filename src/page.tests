@@ -1,5 +1,6 @@
 // Checks finished pages as a reader sees them. The limits here are the tests' own, in pixels, so
 // that a change to the program's sizes can't move them.
+import ./model { Reading }
 import ./read_back
 import ./reader { Picture }
 import ./samples { Scribble, Sprout, diagram_of }
@@ -105,7 +106,7 @@ fn expect_marks_legible(panel: Panel) {
 }
 
 // What the report says, by the rings' numbers.
-data Report { strands: Map<Int, Text> = Map(), linking_numbers: Map<(Int, Int), Int> = Map() }
+data Report { key: Map<Int, Text> = Map(), linking_numbers: Map<(Int, Int), Int> = Map() }
 
 fn Report.of(marks: [Mark]) -> Report {
   var report = Report {}, numbers = List<Int>()
@@ -113,7 +114,7 @@ fn Report.of(marks: [Mark]) -> Report {
     if mark is :badge(badge) { numbers.push(badge.number) }
     :words(words) = mark else continue
     if numbers is [ring] {
-      report.strands[ring] = words.text.strip_prefix("has strand ") else panic("it's in the key")
+      report.key[ring] = words.text
     } else if numbers is [a, b] {
       digits = words.text.trim_prefix("linking number ").replace("−", "-")
       report.linking_numbers[(a, b)] = digits.to_int() else panic("it's a linking number")
@@ -132,7 +133,7 @@ fn expect_reported_links(panel: Panel, report: Report) {
   expect panel.caption.text.contains(": {picture.crossings.size} crossing")
   if picture.ropes.size == 1 { return }
   rings = picture.rings(panel.marks)
-  expect report.strands.size == rings.size
+  expect report.key.size == rings.size
   for b in 1..=rings.size {
     for a in 1..b {
       if report.linking_numbers.get((a, b)) is some(reported) {
@@ -161,7 +162,8 @@ fn expect_listed_walks(panel: Panel, report: Report, list: Str) {
   }
 
   for rope, ring in picture.rings(panel.marks) {
-    strand = report.strands.get(ring.number) else panic("the key has every ring")
+    strand = report.key.get(ring.number)?.strip_prefix("has strand ")
+      else panic("the key has a strand of every ring")
     expect is_same_walk(
       picture.walk(rope, ring.direction),
       names,
@@ -294,4 +296,43 @@ test "names of any length hide no gap, number or arrow" {
   expect_gaps_clear(panel)
   expect_marks_legible(panel)
   expect Picture.of(panel).names(panel.marks).all(name => name is not none)
+}
+
+// At every step, each numbered rope meets its crossings in the model's order, going by its arrow,
+// and they have the model's signs.
+fn expect_directions_followed(reading: Reading) {
+  expect_sound_page(reading.text, Settings {})
+  parts = viewer.open(sheet.render(diagram_of(reading.text), Settings { label_all: true })).parts()
+  report = Report.of(parts.report)
+  expect report.key == Map.of_pairs(List.filled_by(reading.key.size, i => (i + 1, reading.key[i])))
+  for panel in parts.panels {
+    expect_reported_links(panel, report)
+    picture = Picture.of(panel)
+    names = picture.names(panel.marks).map(label => label else panic("every crossing has a label"))
+    rings = picture.rings(panel.marks)
+    for rope, ring in rings {
+      listed =
+        reading.link.walks[ring.number - 1].map(((at, is_on_top)) => ("#{at + 1}", is_on_top))
+      expect is_same_walk(picture.walk(rope, ring.direction), names, listed)
+    }
+
+    for at, crossing in picture.crossings {
+      number = names[at].trim_prefix("#").to_int() else panic("it's named by its number")
+      directions = rings[crossing.over.rope].direction * rings[crossing.under.rope].direction
+      expect directions * crossing.sign() == reading.link.signs[number - 1]
+    }
+  }
+}
+
+test "the arrows and signs follow a braid's directions, at every step" {
+  word: List<Int> =
+    each([1, 1], [-2, -2], [1, -1, 3, 3, -4], [2, 1, -1, 2, 3, -1, -1], [1, 2, -2, -1])
+  expect_directions_followed(model.read_braid(word))
+}
+
+test "the arrows and signs follow a code's directions, at every step" {
+  set_time_limit(120s)
+  seed = each(500..512)
+  scribble = Scribble { seed: u32(seed), rings: 1 + seed % 3, corners: 3 + seed % 4 }
+  expect_directions_followed(model.scribbled_code(scribble))
 }
