@@ -60,9 +60,7 @@ fn output_for(given: Diagram, title: Text?, options: Options) -> Text {
     return sheet.render(given, settings)
   }
 
-  if options.show is :given { return pd_writer.write(given, title) }
-  stages = simplify.stages(given)
-  pd_writer.write(stages[stages.size - 1].diagram, title)
+  pd_writer.write(if options.show is :given { given } else { simplify.last_diagram(given) }, title)
 }
 
 // A list that came through a pipe has no name to compare, so this goes by what's in the file.

@@ -53,6 +53,20 @@ pub fn stages(given: Diagram) -> List<Stage> {
   }
 }
 
+// The last of the stages, without the memory that keeping thousands of earlier ones would take.
+pub fn last_diagram(given: Diagram) -> Diagram {
+  claim result.rings == given.rings
+  claim links_alike(result, given) and has_no_new_crossings(result, given)
+  claim has_no_move(result.crossings)
+
+  var current = given
+  loop {
+    twists = find_twists(current)
+    if twists.is_empty() { return current }
+    untwist_all(edit current, twists)
+  }
+}
+
 spec fn links_alike(one: Diagram, other: Diagram) -> Bool {
   every a: Int {
     every b: Int {

@@ -40,6 +40,11 @@ test "each step removes just its twists and stays flat, until none is left" (scr
   }
 }
 
+test "the last diagram is the last stage's" (scribble: Scribble) {
+  given = diagram_of(scribble.text())
+  expect stages(given).last()?.diagram == last_diagram(given)
+}
+
 // The Jones polynomial tells most knots apart, even from their mirror images. This works it out
 // at one point, modulo a prime, by Kauffman's sum over every way to smooth the crossings.
 const prime = 1_000_000_007

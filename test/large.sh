@@ -31,3 +31,25 @@ expect_caption 31 3 'As given: 90 crossings'
 
 # One turn makes a spiral, which unwinds from both ends.
 expect_caption 21 1 'Step 10: 0 crossings'
+
+# Prints a braid of $1 copies of the word $2, and then $3 copies of the word $4.
+braid() {
+  awk -v n="$1" -v a="$2" -v m="${3-0}" -v b="${4-}" '
+    BEGIN { printf "braid:"; for (i = 0; i < n + m; i++) printf " %s", (i < n ? a : b); print "" }'
+}
+
+# The largest code has 999,999 numbers, and reads back. One more ring is refused.
+{ braid 499999 1; echo 'ring: y'; } > list
+"$PROGRAM" list --pd -o code
+grep -qF 'Loop[999999]]' code
+"$PROGRAM" code --pd --show given | cmp - code
+code=0
+{ cat list; echo 'ring: z'; } | "$PROGRAM" --pd > out 2> err || code=$?
+[ "$code" = 1 ] && [ ! -s out ] || { echo "a millionth number: exit code $code"; exit 1; }
+
+# This takes 2,500 steps to undo.
+[ "$(braid 5000 1 5000 -1 | "$PROGRAM" --pd)" = 'pd: PD[Loop[1], Loop[2]]' ]
+
+# A nest that's too deep to draw can still be printed.
+awk 'BEGIN { printf "braid:"; for (i = 1; i <= 99; i++) printf " %d %d", i, i; print "" }' > list
+"$PROGRAM" list --pd | grep -qF ',396,'
