@@ -1,10 +1,28 @@
 // Decides which way each ring runs, by the end at which following it starts.
 import ./listing { BadLine, Listing }
 import ./pairing { are_partners, end_count }
-import ./routes { Routes, across, is_entered, opposite }
+import ./routes {
+  Routes, across, is_closed, is_entered, is_index, is_started_by, is_used, opposite,
+}
+
+// `inward` has the ends by which the ropes run into their crossings. A rope leaves by the opposite
+// end, a strand runs in at just one of its ends, and each lower rope runs the way that's listed.
+spec fn suits_underpasses(inward: Set<Int>, list: Listing) -> Bool {
+  (every i, entry in list.entries { inward.has(4 * i + 1 - entry.top) })
+    and every end in 0..end_count(list) {
+      inward.has(end) != inward.has(across(end)) and every other in 0..end_count(list) {
+        if are_partners(list, end, other) { inward.has(end) != inward.has(other) }
+      }
+    }
+}
+
+pub spec fn underpasses_disagree(list: Listing) -> Bool {
+  list.notation is not :crossing_lines
+    and every inward: Set<Int> { not suits_underpasses(inward, list) }
+}
 
 // The end by which a code says that the lower rope comes in to this crossing.
-pub fn under_entrance(list: Listing, crossing: Int) -> Int {
+fn under_entrance(list: Listing, crossing: Int) -> Int {
   4 * crossing + 1 - list.entries[crossing].top
 }
 
@@ -12,9 +30,10 @@ pub fn under_entrance(list: Listing, crossing: Int) -> Int {
 //
 // In crossing lines, that's where the ring is first mentioned. In a code it's an underpass, or for
 // a ring that has none, where its lowest strand is first mentioned. A braid is read as a code.
-pub fn starts(list: Listing) -> List<Int> {
+fn starts(list: Listing) -> List<Int> {
   claim every start in result { 0 <= start < end_count(list) }
   claim every end in 0..end_count(list) { result.has(end) }
+  claim begins_with_underpasses(result, list)
 
   ends = List<Int>.filled_by(4 * list.entries.size, end => end)
   if list.notation is :crossing_lines { return ends }
@@ -25,13 +44,50 @@ pub fn starts(list: Listing) -> List<Int> {
     + ends.sorted_by(end => numbers[end])
 }
 
-// A ring starts at its first underpass, so any that it goes through backward disagrees with that.
-pub fn refuse_disagreement(list: Listing, traced: Routes) {
-  if list.notation is :crossing_lines { return }
+spec fn begins_with_underpasses(ends: [Int], list: Listing) -> Bool {
+  list.notation is :crossing_lines
+    or every i, entry in list.entries { ends.get(i) == 4 * i + 1 - entry.top }
+}
+
+// Follows the rings, each in its direction.
+pub fn follow(list: Listing, others: [Int]) -> Routes {
+  proved require others.size == end_count(list)
+  proved require every end, other in others { are_partners(list, end, other) }
+  claim if fails { underpasses_disagree(list) }
+  claim if succeeds {
+    result.entered.size == others.size
+      and is_index(result.entered, result.routes)
+      and (every route in result.routes { is_closed(route, others) })
+      and every end in 0..others.size { is_used(result.entered, end) }
+  }
+
+  claim if succeeds and list.notation is not :crossing_lines {
+    every i, entry in list.entries { is_entered(result.entered, 4 * i + 1 - entry.top) }
+  }
+
+  // A ring starts at its first underpass, so any that it goes through backward disagrees with that.
+  traced = routes.follow(others, starts(list))
+  if list.notation is :crossing_lines { return traced }
   for crossing, entry in list.entries {
     if traced.entered[opposite(under_entrance(list, crossing))] is some(pass) {
+      prove every inward: Set<Int> { not suits_underpasses(inward, list) } by {
+        runs_inward(inward, list, others, traced.routes[pass.ring], pass.position)
+      }
+
       first = list.entries[traced.routes[pass.ring][0] / 4]
       fail BadLine { line: entry.line, mistake: :two_directions(first.name, entry.name) }
     }
   }
+
+  traced
+}
+
+// A route that begins inward goes on that way.
+proof fn runs_inward(inward: Set<Int>, list: Listing, others: [Int], route: [Int], position: Int) {
+  require others.size == end_count(list)
+  require every end, other in others { are_partners(list, end, other) }
+  require is_closed(route, others) and 0 <= position < route.size
+  claim if suits_underpasses(inward, list) and inward.has(route[0]) { inward.has(route[position]) }
+
+  if position > 0 { runs_inward(inward, list, others, route, position - 1) }
 }

@@ -25,18 +25,24 @@ Options is cli.Cli { file as "FILE", out as "-o --out", show as "--show" }
 
 // What's drawn or printed is the diagram of the list that was read, and only once it's known to lie
 // flat.
-claim before output_for(given, _, _) {
-  shadow.refuse_unless_flat(given) returned _ and any listing.parse(_) returned list {
-    any numbering.number_rings(same_list, traced) returned numbered {
-      identical(same_list, list) and numbered == given and tracing.trace_rings(list) returned traced
-    }
+claim before shadow.refuse_unless_flat(given) {
+  any numbering.number_rings(list, traced) returned numbered {
+    numbered == given
+      and listing.parse(_) returned list
+      and tracing.trace_rings(list) returned traced
   }
 }
 
-claim before sheet.render(given, _) { output_for(given, _, _) called }
+claim before sheet.render(given, _) { shadow.refuse_unless_flat(given) returned _ }
+
+claim before pd_writer.write(written, _) {
+  any shadow.refuse_unless_flat(given) returned _ {
+    written == given or simplify.last_diagram(given) returned written
+  }
+}
 
 // So a list that's refused leaves no output.
-claim before io.save_or_print(_, _) { output_for returned _ }
+claim before io.save_or_print(_, _) { sheet.render returned _ or pd_writer.write returned _ }
 claim never uses files except [files.read, io.save_or_print]
 
 fn run(options: Options) {
@@ -53,7 +59,6 @@ fn run(options: Options) {
 
 fn output_for(given: Diagram, title: Text?, options: Options) -> Text {
   claim if options.pd { sheet.render never called }
-  claim if succeeds { sheet.render returned _ or pd_writer.write returned _ }
 
   if not options.pd {
     settings = sheet.Settings { title, show: options.show, label_all: options.labels }

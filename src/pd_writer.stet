@@ -1,6 +1,6 @@
 // Writes a diagram as a list with one PD code.
-import ./diagram { Diagram }
-import ./shadow { Strand }
+import ./diagram { Crossing, Diagram }
+import ./shadow { Strand, leads_to }
 
 // The highest number that a strand may have in a code.
 pub const highest_strand = 999_999
@@ -22,8 +22,25 @@ pub fn write(diagram: Diagram, title: Text?) -> Text {
 }
 
 fn Code.of(diagram: Diagram) -> Code {
+  claim numbers_the_strands(result.ends, diagram.crossings)
+  claim every number in result.loops { not result.ends.has(number) }
+
   var code = Code { ends: List.filled(4 * diagram.crossings.size, 0), loops: [] }
-  for index, strand_or_loop in in_printed_order(diagram) {
+  ordered = in_printed_order(diagram)
+  for index, strand_or_loop in ordered {
+    invariant code.ends.size == 4 * diagram.crossings.size
+    invariant every end, number in code.ends {
+      number == 0 or (1 <= number <= index and has_end(ordered[number - 1], end))
+    }
+
+    invariant every done in ordered[..index] {
+      if done is some(strand) {
+        code.ends[strand.from] == code.ends[strand.to] and code.ends[strand.to] != 0
+      }
+    }
+
+    invariant every number in code.loops { 1 <= number <= index and ordered[number - 1] is none }
+
     if strand_or_loop is some(strand) {
       code.ends[strand.from] = index + 1
       code.ends[strand.to] = index + 1
@@ -35,21 +52,56 @@ fn Code.of(diagram: Diagram) -> Code {
   code
 }
 
+// Two ends have the same number just when one strand joins them.
+spec fn numbers_the_strands(ends: [Int], crossings: [Crossing]) -> Bool {
+  ends.size == 4 * crossings.size and every a in 0..ends.size {
+    ends[a] >= 1 and every b in 0..ends.size {
+      (ends[a] == ends[b]) == (a == b or leads_to(crossings, a, b) or leads_to(crossings, b, a))
+    }
+  }
+}
+
+spec fn has_end(item: Strand?, end: Int) -> Bool {
+  item is some(strand) and (strand.from == end or strand.to == end)
+}
+
 // The strands, ring by ring, with none for a ring that has no crossings.
-//
-// A ring begins with the strand that runs into its earliest end. So one that never goes under is
-// read back in its own direction, which is along its lowest strand into the first crossing.
 fn in_printed_order(diagram: Diagram) -> List<Strand?> {
-  var by_ring = List.filled(diagram.rings.size, List<Strand>())
-  for strand in shadow.strands_between(diagram.crossings) { by_ring[strand.ring].push(strand) }
+  claim every item in result {
+    if item is some(strand) { leads_to(diagram.crossings, strand.from, strand.to) }
+  }
+
+  claim every end in 0..4 * diagram.crossings.size {
+    any item in result { has_end(item, end) }
+  }
+
+  strands = shadow.strands_between(diagram.crossings)
+  by_ring = strands.group_by(strand => strand.ring)
   var ordered = List<Strand?>()
-  for along in by_ring {
-    if along.find_min_by(strand => strand.to) is some(first) {
-      for strand in along[first..] + along[..first] { ordered.push(strand) }
+  for ring in 0..diagram.rings.size {
+    invariant every item in ordered {
+      if item is some(strand) { strands.has(strand) }
+    }
+
+    invariant every strand in strands {
+      if strand.ring < ring { ordered.has(strand) }
+    }
+
+    if by_ring.get(ring) is some(along) {
+      ordered.append(from_earliest(along).map(strand => some(strand)))
     } else {
       ordered.push(none)
     }
   }
 
   ordered
+}
+
+// A ring begins with the strand that runs into its earliest end. So one that never goes under is
+// read back in its own direction, which is along its lowest strand into the first crossing.
+fn from_earliest(along: [Strand]) -> List<Strand> {
+  claim every strand: Strand { result.has(strand) == along.has(strand) }
+
+  first = along.find_min_by(strand => strand.to) else panic("the ring has a strand")
+  along[first..] + along[..first]
 }

@@ -68,18 +68,41 @@ pub fn follow(others: [Int], starts: [Int]) -> Routes {
   claim result.entered.size == others.size and is_index(result.entered, result.routes)
   claim every route in result.routes { is_closed(route, others) }
   claim every end in 0..others.size { is_used(result.entered, end) }
+  claim every i in 0..starts.size { is_started_by(result.entered, result.routes, starts, i) }
 
   var routes = List<List<Int>>(), entered = List<Pass?>.filled(others.size, none)
-  for start in starts {
+  for at, start in starts {
     invariant entered.size == others.size and is_index(entered, routes)
+    invariant every route in routes { route.size > 0 and starts[..at].has(route[0]) }
+    invariant every i in 0..at { is_started_by(entered, routes, starts, i) }
 
     if entered[start] is none and entered[opposite(start)] is none {
+      spec before = entered
       route = follow_ring(others, start, routes.size, edit entered)
       routes.push(route)
+      prove every end in 0..entered.size {
+        if is_used(before, end) {
+          entered[end] == before[end] and entered[across(end)] == before[across(end)]
+        }
+      }
+
+      prove every i in 0..at { is_started_by(entered, routes, starts, i) }
     }
+
+    prove is_started_by(entered, routes, starts, at)
   }
 
   Routes { routes, entered }
+}
+
+// The route through start number `i`, whichever way it goes there, began at that or an earlier one.
+pub spec fn is_started_by(entered: [Pass?], routes: [List<Int>], starts: [Int], i: Int) -> Bool {
+  starts.get(i) is some(start)
+    and is_used(entered, start)
+    and entered[if is_entered(entered, start) { start } else { across(start) }] is some(pass)
+    and routes.get(pass.ring) is some(route)
+    and route.size > 0
+    and starts[..i + 1].has(route[0])
 }
 
 spec fn has_whole_strands(entered: [Pass?], others: [Int]) -> Bool {

@@ -6,13 +6,19 @@ import ./pairing { are_partners, has_two_ends_each, plain_rings_are_apart, stran
 import ./routes { across, is_closed, is_entered, is_index, is_used, opposite }
 
 pub fn trace_rings(list: Listing) -> Diagram {
-  claim succeeds == (has_two_ends_each(list) and plain_rings_are_apart(list))
+  claim if succeeds { has_two_ends_each(list) and plain_rings_are_apart(list) }
+  claim if fails and has_two_ends_each(list) and plain_rings_are_apart(list) {
+    directions.underpasses_disagree(list)
+  }
+
   claim if succeeds { has_listed_crossings(result.rings, result.crossings, list) }
   claim if succeeds { has_listed_rings(result.rings, result.crossings, list) }
+  claim if succeeds and list.notation is not :crossing_lines {
+    runs_as_listed(result.rings, result.crossings, list)
+  }
 
   others = pairing.other_ends(list)
-  traced = routes.follow(others, directions.starts(list))
-  directions.refuse_disagreement(list, traced)
+  traced = directions.follow(list, others)
   var rings = traced.routes.map(route => ring_along(list, route))
   rings.append(list.plain_rings.map(ring => Ring { strands: [ring.strand] }))
   prove every end in 0..others.size {
@@ -43,6 +49,12 @@ spec fn is_as_listed(rings: [Ring], crossing: Crossing, entry: Entry) -> Bool {
   crossing.name == entry.name
     and (has_ends_from(rings, crossing, entry, 1 - entry.top)
       or has_ends_from(rings, crossing, entry, 3 - entry.top))
+}
+
+// Each lower rope comes in by the first of its ends in the list.
+spec fn runs_as_listed(rings: [Ring], crossings: [Crossing], list: Listing) -> Bool {
+  crossings.size == list.entries.size
+    and every i, entry in list.entries { has_ends_from(rings, crossings[i], entry, 1 - entry.top) }
 }
 
 // The lower rope comes in at `slot`. Looking along it, the line's next end is on the right.
