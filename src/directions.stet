@@ -1,9 +1,7 @@
 // Decides which way each ring runs, by the end at which following it starts.
 import ./listing { BadLine, Listing }
 import ./pairing { are_partners, end_count }
-import ./routes {
-  Routes, across, is_closed, is_entered, is_index, is_started_by, is_used, opposite,
-}
+import ./routes { Routes, across, is_closed, is_entered, is_index, is_used, opposite }
 
 // `inward` has the ends by which the ropes run into their crossings. A rope leaves by the opposite
 // end, a strand runs in at just one of its ends, and each lower rope runs the way that's listed.

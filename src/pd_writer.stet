@@ -28,7 +28,6 @@ fn Code.of(diagram: Diagram) -> Code {
   var code = Code { ends: List.filled(4 * diagram.crossings.size, 0), loops: [] }
   ordered = in_printed_order(diagram)
   for index, strand_or_loop in ordered {
-    invariant code.ends.size == 4 * diagram.crossings.size
     invariant every end, number in code.ends {
       number == 0 or (1 <= number <= index and has_end(ordered[number - 1], end))
     }

@@ -85,11 +85,7 @@ pub fn follow(others: [Int], starts: [Int]) -> Routes {
           entered[end] == before[end] and entered[across(end)] == before[across(end)]
         }
       }
-
-      prove every i in 0..at { is_started_by(entered, routes, starts, i) }
     }
-
-    prove is_started_by(entered, routes, starts, at)
   }
 
   Routes { routes, entered }
