@@ -20,7 +20,7 @@
 - The report says "has strand 4" of a code's ring, and "starts at place 2" of a braid's. A knot's page has no such line, and no arrow, in any notation.
 - A list has crossing lines, one PD code or one braid. A mixture is refused at the line that makes it one.
 - Blank lines and comments are skipped inside a code too, and a line break there counts as a space. A mistake in a code is reported at its own line, and a bracket that's never closed at the `pd:` line.
-- A number in a code or a braid is ASCII digits, after a `-` if it's negative, and `007` is `7`. `Loop` takes any kind of bracket. A braid's commas stand only between its numbers.
+- In a code or a braid, `007` is `7`. A code's numbers have no sign, and a braid's may have `+`, `-` or `−`. `Loop` takes any kind of bracket. A braid's commas stand only between its numbers.
 - A `ring:` can't have the name of a code's strand or loop. With a braid it can have any name.
 - `--pd` with `--show steps` prints the simplified diagram.
 - A crossing's label is placed clear of the underpasses, the rings' numbers and the arrows, and may lie on a rope. A name that has no such place is cut short with `…`, and left out if even that has none. In a crowded picture, short labels may touch each other.

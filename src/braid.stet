@@ -36,10 +36,8 @@ fn without_brackets(text: Str) -> Str {
   if is_enclosed { text[1..text.size - 1].trim() } else { text }
 }
 
-fn parse_letter(word: Str) -> Letter? {
-  size = try word.trim_prefix("-").parse_digits(10)
-  Letter.of(if word.starts_with("-") { -size } else { size })
-}
+// A braid that's copied from a typeset page has a true minus sign.
+fn parse_letter(word: Str) -> Letter? { Letter.of(try word.replace("−", "-").to_int()) }
 
 // The closed braid, as the parts of a PD code.
 //

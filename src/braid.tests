@@ -13,6 +13,8 @@ test "reads numbers with spaces or commas between, and one pair of brackets" {
   expect parse(text) == [1, -2, 99, -99]
 }
 
+test "a number may have a plus sign, or a typeset minus" { expect parse("+1 −2") == [1, -2] }
+
 test "a braid has only whole numbers from -99 to 99, and no 0" {
   word = each("0", "-0", "100", "-100", "99999999999999999999", "1.5", "a", "2*", "-", "--1", "1-2")
   expect parse("1 {word} 2") fails Flaw.bad_letter(word)
