@@ -16,9 +16,9 @@
 - One step removes every kink and pair that it can without using a crossing twice. Ropes are never slid across a crossing, so the last picture may not be the simplest one possible.
 - Parts that don't cross each other are drawn side by side, even if one lay inside the other a step earlier.
 - The outside is a region with many corners and little nesting, chosen for the last picture. Earlier steps keep it where they can, so `--show given` may look different from the first of the steps.
-- Rings are numbered by first mention in crossing lines, by lowest strand in a PD code, and by leftmost place at the bottom in a braid. `ring:` rings come last. A crossing with no name is `#3` if it's the third, and a code's loops don't count.
+- In crossing lines, rings are numbered by first mention. A crossing with no name is `#3` if it's the third, and a code's loops don't count.
 - The report says "has strand 4" of a code's ring, and "starts at place 2" of a braid's. A knot's page has no such line, and no arrow, in any notation.
-- A list has crossing lines, one PD code or one braid. A mixture is refused at the line that makes it one.
+- A mixture of notations is refused at the line that makes it one.
 - Blank lines and comments are skipped inside a code too, and a line break there counts as a space. A mistake in a code is reported at its own line, and a bracket that's never closed at the `pd:` line.
 - In a code or a braid, `007` is `7`. A code's numbers have no sign, and a braid's may have `+`, `-` or `−`. `Loop` takes any kind of bracket. A braid's commas stand only between its numbers.
 - A `ring:` can't have the name of a code's strand or loop. With a braid it can have any name.

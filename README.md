@@ -1,7 +1,8 @@
 # Knots from crossing lists
 
-Draws a knot or linked rings as an SVG, from a list of the crossings. The page shows smooth colored
-ropes, each step of removing kinks and needless pairs of crossings, and how each pair of rings links.
+Draws a knot or linked rings as an SVG, from a list of the crossings, a PD code or a braid. The page
+shows smooth colored ropes, each step of removing kinks and needless pairs of crossings, and how each
+pair of rings links. It can also print the result as a PD code.
 
     stet build
     tmp/main examples/tangle.knot -o tmp/tangle.svg                     # every step
@@ -78,6 +79,7 @@ given one. It draws nothing, so it never ends with exit code 3, and `--labels` c
 The crossings keep their order, and the loops follow in ring order. Strands are numbered from 1 along
 ring 1 in its direction, then on along ring 2, and so forth. A ring begins with the strand that runs
 into its earliest printed crossing (underneath, if it passes there twice), and a loop takes one number.
+A diagram that would need a number above 999999 is refused.
 
 ## What's proved, checked and tested
 
@@ -92,10 +94,23 @@ The proof begins at the words of a crossing's line, which are read as written if
 Splitting the text into lines, names and a title is only tested, and so are the error messages, the
 order of the rings and the way that each runs.
 
+**A code keeps its directions.** Its diagram has its crossings and strands in the same way, and at each
+crossing the first strand runs in underneath. It's refused for its directions only if no choice of
+them suits all of its underpasses. Its rings, loops included, are then put in order of
+their lowest strands, ahead of any that have no numbers, and that changes no crossing.
+
+This proof begins at the numbers that were read. Reading them from the text is only tested, and so are
+the direction of a ring that never goes under, and turning a braid into a code.
+
+**A printed code has the diagram's strands.** Going counterclockwise around each crossing from the end
+that runs in underneath, two ends get the same number just when a strand joins them, and no loop gets
+a strand's number. The order of the numbers, the loops and the text are only tested, and so is reading
+the code back.
+
 **A list that can't lie flat is refused, and one that can isn't refused as not flat.** The diagram is
 split into its connected parts, and every region of each part is traced once. It's accepted just when
-crossings − strands + regions = 2 in every part. Only an accepted diagram goes on to be drawn, and
-nothing is saved until the page is finished.
+crossings − strands + regions = 2 in every part. Only an accepted diagram goes on to be drawn or
+printed, and nothing is saved until the page or the code is finished. `--pd` never draws.
 
 That this count decides flatness is Euler's theorem, which is taken on trust. A list that's flat can
 still get no picture, with exit code 3.
@@ -110,7 +125,9 @@ using a crossing twice, and the last diagram has none left. Every step has the r
 numbers of the first, and no crossing that's new or changed.
 
 That these two moves keep a knot the same is Reidemeister's theorem, which is taken on trust. That
-each step still lies flat, and that the page shows these steps, is only tested.
+each step still lies flat, and that the page shows these steps, is only tested. What `--pd` simplifies
+is proved to keep its rings and linking numbers, and to end with no new crossing, kink or needless
+pair. That it's the page's last step is only tested.
 
 None of the proofs says that the program finishes, or that it never panics.
 
@@ -136,6 +153,14 @@ These tests read the finished SVG, for the examples and for lists that are read 
   The ropes pass their labels in the list's order.
 - Each step shades and names just the crossings that the next one lacks.
 
+These compare the program with a plain model, for every code of up to three crossings, every braid of
+up to four crossings in four places, and larger random ones.
+- A code or a braid has the right crossings, ring numbers and directions.
+- For the braids and the random lists, each step's code is printed as described above. It reads back as
+  the same diagram, and printing it again changes nothing.
+- On a few pages, the arrows, the crossings' signs and the report follow the code or the braid at every
+  step.
+
 These test the two theorems as they're used here.
 - Of all the connected lists of up to three crossings, as many are accepted as Tutte's formula says
   are flat.
@@ -148,14 +173,20 @@ minute. Loops nested inside loops cost most: a spiral of 60 kinks has 31 picture
 seconds on four cores. The limit is a nest about 50 deep. Past that the ropes become hairlines on a
 huge page, and there may be no picture.
 
+`--pd` reads and prints the largest code, of half a million crossings, in about a second and 500 MB if
+it's in one piece and has nothing to remove. Undoing a braid of 40,000 crossings, two pairs at a step,
+takes half a minute.
+
 ## The code
 
 | In src/ | Job |
 |-|-|
-| listing, pairing, routes, tracing, diagram | Read the lines, pair the ends, and follow the strands into rings |
+| listing, pd_reader, braid | Read the lines, in any notation |
+| pairing, routes, directions, tracing, numbering, diagram | Pair the ends, follow the strands into rings, and number those |
 | grouping, cycles, shadow | Find the connected parts, trace their regions, and refuse what isn't flat |
 | moves, simplify | Say what a kink and a needless pair are, and remove them |
 | poses, layout, mesh, ropes | Choose the outside, relax a mesh, and let the ropes settle |
 | picture, curve, inspection | Smooth the ropes, cut the gaps and check the result |
 | sheet, artwork, labels, linking, typesetting | Write the page |
+| pd_writer | Write a PD code |
 | proofs/ | Lemmas for shadow and simplify |
