@@ -1,16 +1,19 @@
 # Notes
 
 ## Open questions
-- What should `--pd` do with a diagram of more than 999,999 strands and loops? Its code would have numbers that can't be read back, against rule 6, so it's refused with exit code 1.
+- What should `--bare` do with a ring that has no crossings, whether it was given so or came free in simplifying? `--pd` prints a `Loop`, which rule 8 has no room for. Leaving it out would print a different link, against rule 6, so the diagram is refused with exit code 1.
+- Should a lone unknot be an exception, and print `[]`? That names no ring and doesn't read back, against rule 6, so it's refused too.
 
 ## Rules that must always hold
 1. Each picture has exactly the crossings in its list, with the right strand on top, and is never the mirror image.
 2. Every underpass has a clear gap, and ropes touch nowhere.
 3. Simplifying never changes the number of rings or their linking numbers.
 4. Simplifying never turns my knot into a different one.
-5. A list that can't lie flat as given is refused, in every notation and with or without `--pd`. One that can is accepted.
+5. A list that can't lie flat as given is refused, in every notation and with or without `--pd` or `--bare`. One that can is accepted.
 6. A printed code reads back as the diagram that was printed, never mirrored, with the same ring numbers, directions and linking numbers. Printing it again as given changes nothing.
 7. The page's arrows and linking signs follow a code's or a braid's directions, at every step.
+8. What `--bare` prints can be pasted as it is: one line with only digits, commas and square brackets, and four numbers in every entry.
+9. A bare code's crossings are those that `--pd` prints for the same list, in the same order and with the same numbers.
 
 ## Other rules
 - One step removes every kink and pair that it can without using a crossing twice. Ropes are never slid across a crossing, so the last picture may not be the simplest one possible.
@@ -22,10 +25,11 @@
 - Blank lines and comments are skipped inside a code too, and a line break there counts as a space. A mistake in a code is reported at its own line, and a bracket that's never closed at the `pd:` line.
 - In a code or a braid, `007` is `7`. A code's numbers have no sign, and a braid's may have `+`, `-` or `−`. `Loop` takes any kind of bracket. A braid's commas stand only between its numbers.
 - A `ring:` can't have the name of a code's strand or loop. With a braid it can have any name.
-- `--pd` with `--show steps` prints the simplified diagram.
+- `--pd` or `--bare` with `--show steps` prints the simplified diagram.
+- `--bare` names the first ring that has no crossings when it refuses a diagram. If `--pd` would refuse the list too, it gives `--pd`'s reason instead.
 - A crossing's label is placed clear of the underpasses, the rings' numbers and the arrows, and may lie on a rope. A name that has no such place is cut short with `…`, and left out if even that has none. In a crowded picture, short labels may touch each other.
 - With more than eight rings, colors may look alike or repeat, so only the numbers tell rings apart.
 - With more than eight rings, the pairs that never cross share one line of the report.
 - Lines end with LF or CR LF. Any other line break is refused, even in a comment.
 - An empty list is refused, and so are control characters outside comments and two crossings with one name. A crossing can't be named `title`, `ring`, `pd` or `braid`.
-- A run that fails leaves the output file as it was, and `--out` may not name a file that holds the list, even with `--pd`, or if the list came in on standard input.
+- A run that fails leaves the output file as it was, and `--out` may not name a file that holds the list, even with `--pd` or `--bare`, or if the list came in on standard input.
