@@ -2,7 +2,7 @@
 
 Draws a knot or linked rings as an SVG, from a list of the crossings, a PD code or a braid. The page
 shows smooth colored ropes, each step of removing kinks and needless pairs of crossings, and how each
-pair of rings links. It can also print the result as a PD code.
+pair of rings links. It can also print the result as a PD code, or as a bare one for other programs.
 
     stet build
     tmp/main examples/tangle.knot -o tmp/tangle.svg                     # every step
@@ -80,6 +80,23 @@ The crossings keep their order, and the loops follow in ring order. Strands are 
 ring 1 in its direction, then on along ring 2, and so forth. A ring begins with the strand that runs
 into its earliest printed crossing (underneath, if it passes there twice), and a loop takes one number.
 A diagram that would need a number above 999999 is refused.
+
+### A bare code
+
+    tmp/main examples/trefoil.knot --bare
+
+`--bare` prints or saves the same code as one line, for programs that take only a list of lists of four
+numbers. It has `--pd`'s crossings, in the same order and with the same numbers, and no title, letters
+or spaces. It needs no `--pd` beside it, and the other options work as they do with `--pd`.
+
+    [[1,5,2,4],[3,1,4,6],[5,3,6,2]]
+
+To read that line back here, put `pd:` before it.
+
+A bare code can't write a ring with no crossings, and without that ring it would be a different link.
+So as well as the lists that `--pd` refuses, `--bare` refuses those for which `--pd` prints a `Loop`,
+with exit code 1. That includes a knot that simplifies to a plain ring. If the ring only came free in
+simplifying, `--bare --show given` still prints the given diagram.
 
 ## What's proved, checked and tested
 
@@ -188,5 +205,5 @@ takes half a minute.
 | poses, layout, mesh, ropes | Choose the outside, relax a mesh, and let the ropes settle |
 | picture, curve, inspection | Smooth the ropes, cut the gaps and check the result |
 | sheet, artwork, labels, linking, typesetting | Write the page |
-| pd_writer | Write a PD code |
+| pd_writer | Write a PD code, as a list or bare |
 | proofs/ | Lemmas for shadow and simplify |

@@ -19,6 +19,7 @@ data Options {
   show: sheet.Show = :steps,  // draw every step of simplifying, or just the first or last
   labels: Bool,               // name every crossing, and not only those about to be removed
   pd: Bool,                   // write the last diagram that would be shown as a PD code, and no SVG
+  bare: Bool,                 // like --pd, but write only the crossings, as a list of lists
 }
 
 Options is cli.Cli { file as "FILE", out as "-o --out", show as "--show" }
@@ -41,8 +42,17 @@ claim before pd_writer.write(written, _) {
   }
 }
 
+claim before pd_writer.write_bare(written) {
+  any shadow.refuse_unless_flat(given) returned _ {
+    written == given or simplify.last_diagram(given) returned written
+  }
+}
+
 // So a list that's refused leaves no output.
-claim before io.save_or_print(_, _) { sheet.render returned _ or pd_writer.write returned _ }
+claim before io.save_or_print(_, _) {
+  sheet.render returned _ or pd_writer.write returned _ or pd_writer.write_bare returned _
+}
+
 claim never uses files except [files.read, io.save_or_print]
 
 fn run(options: Options) {
@@ -58,14 +68,15 @@ fn run(options: Options) {
 }
 
 fn output_for(given: Diagram, title: Text?, options: Options) -> Text {
-  claim if options.pd { sheet.render never called }
+  claim if options.pd or options.bare { sheet.render never called }
 
-  if not options.pd {
+  if not options.pd and not options.bare {
     settings = sheet.Settings { title, show: options.show, label_all: options.labels }
     return sheet.render(given, settings)
   }
 
-  pd_writer.write(if options.show is :given { given } else { simplify.last_diagram(given) }, title)
+  shown = if options.show is :given { given } else { simplify.last_diagram(given) }
+  if options.bare { pd_writer.write_bare(shown) } else { pd_writer.write(shown, title) }
 }
 
 // A list that came through a pipe has no name to compare, so this goes by what's in the file.
@@ -92,6 +103,7 @@ fn main() -> u8 {
       shadow.NotFlat(refusal) => report(1, refusal.message())
       pd_writer.TooManyStrands(_) =>
         report(1, "a PD code has room for only {pd_writer.highest_strand} strands and loops")
+      pd_writer.PlainRing(refusal) => report(1, refusal.message())
       io.Error(e) => report(2, "{e}")
       WouldOverwriteList(_) => report(2, "--out names the list itself")
       picture.TooCrowded(_) => report(3, "the list is sound, but no clear picture of it was found")

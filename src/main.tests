@@ -142,3 +142,83 @@ test "refuses a mixture of notations" with scenarios {
       )
   })
 }
+
+test "--bare prints just the crossings of the simplified diagram, or the given one" with scenarios {
+  with_tool(() => {
+    input = "title: A trefoil with a kink\nK: a k* k g*\nA: g e* b d*\nB: c a* d f*\nC: e c* f b*\n"
+    options = each("--bare", "--pd --bare", "--bare --show steps", "--bare --show simplified")
+    expect run_command(options, input: input) == printed("[[1,5,2,4],[3,1,4,6],[5,3,6,2]]\n")
+    expect run_command("--bare --show given", input: input)
+      == printed("[[1,2,2,3],[3,7,4,6],[5,1,6,8],[7,5,8,4]]\n")
+  })
+}
+
+test "--bare prints a braid or a code, and --labels changes nothing" with scenarios {
+  with_tool(() => {
+    expect run_command("--pd --bare", input: "braid: 1 -2 1 -2\n")
+      == printed("[[1,7,2,6],[7,4,8,5],[5,3,6,2],[3,8,4,1]]\n")
+
+    whitehead = "title: Whitehead link\npd: PD[X[6, 1, 7, 2], X[10, 7, 5, 8], X[4, 5, 1, 6],\n"
+      + "       X[2, 10, 3, 9], X[8, 4, 9, 3]]\n"
+    write_file("link.knot", whitehead)
+    expect run_command("link.knot --bare --labels")
+      == printed("[[5,1,6,2],[9,6,10,7],[4,10,1,5],[2,9,3,8],[7,4,8,3]]\n")
+  })
+}
+
+test "--bare saves just its line, but not over the list, and not if it's refused" with scenarios {
+  with_tool(() => {
+    input = "title: Two linked rings\nbraid: 1 1\n"
+    expect run_command("--pd", input: input)
+      == printed("title: Two linked rings\npd: PD[X[3,2,4,1], X[2,3,1,4]]\n")
+    expect run_command("--bare -o code.txt", input: input) == CommandResult {}
+    expect run_command("--bare -o code.txt", input: input + "ring: z\n").exit_code == 1
+    expect read_file("code.txt") == "[[3,2,4,1],[2,3,1,4]]\n"
+    expect run_command("hopf --bare -o hopf") == refusal(2, "--out names the list itself")
+    expect read_file("hopf") == hopf
+  })
+}
+
+test "--bare refuses what --pd refuses, in the same way" with scenarios {
+  with_tool(() => {
+    (input, reason) = each(
+      ("pd: \{\{1,3,2,4},\{2,4,3,1}}\n", "flat"),
+      ("a b* a b\nring: z\n", "flat"),
+      ("pd: [[2,4,1,5],[3,1,4,6],[5,3,6,2]]\n", "direction"),
+      ("a b* c\n", "4 strand ends"),
+      ("title: Nothing\n", "no crossings or rings"),
+    )
+    refused = run_command("--bare", input: input)
+    expect refused.exit_code == 1 and refused.stdout == "" and refused.stderr.contains(reason)
+    expect refused == run_command("--pd", input: input)
+  })
+}
+
+fn plain_ring_refusal(ring: Int) -> CommandResult {
+  refusal(1, "--bare can't write ring {ring}, which would have no crossings. --pd alone can")
+}
+
+test "--bare refuses a ring that was given with no crossings" with scenarios {
+  with_tool(() => {
+    options = each("--bare", "--bare --show given")
+    expect run_command(options, input: hopf + "ring: y\nring: z\n") == plain_ring_refusal(3)
+    expect run_command(options, input: "braid: 2 2 2\n") == plain_ring_refusal(1)
+    expect run_command(options, input: "pd: Loop[1]\n") == plain_ring_refusal(1)
+  })
+}
+
+test "--bare refuses a ring that simplifying frees, but prints it as given" with scenarios {
+  with_tool(() => {
+    trefoil_over_ring = "braid: 1 1 1 2 -2\n"
+    expect run_command("--bare", input: trefoil_over_ring) == plain_ring_refusal(2)
+    expect run_command("--bare --show given", input: trefoil_over_ring).exit_code == 0
+
+    kink = "a a* b b\n"
+    expect run_command("--bare", input: kink) == plain_ring_refusal(1)
+    expect run_command("--bare --show given", input: kink) == printed("[[1,1,2,2]]\n")
+  })
+}
+
+test "--help tells of --bare" with scenarios {
+  with_tool(() => { expect run_command("--help").stdout.contains("--bare") })
+}

@@ -1,4 +1,4 @@
-// Writes a diagram as a list with one PD code.
+// Writes a diagram's PD code, either as a list or bare.
 import ./diagram { Crossing, Diagram }
 import ./shadow { Strand, leads_to }
 
@@ -8,17 +8,47 @@ pub const highest_strand = 999_999
 // The code would need numbers that can't be read back.
 pub data TooManyStrands {}
 
+// A bare code has only crossings, so it would lose this ring, which is counted from 0.
+pub data PlainRing { ring: Int }
+
+pub fn PlainRing.message(self) -> Text {
+  "--bare can't write ring {@ring + 1}, which would have no crossings. --pd alone can"
+}
+
 // `ends` has the number of the strand at each end, in the order that the shadow numbers the ends.
 // That's a code's order too: four to a crossing, counterclockwise from the one that runs in under.
 data Code { ends: List<Int>, loops: List<Int> }
 
 pub fn write(diagram: Diagram, title: Text?) -> Text {
-  code = Code.of(diagram)
-  if (code.ends + code.loops).any(number => number > highest_strand) { fail TooManyStrands {} }
+  code = printable_code(diagram)
   var parts = code.ends.chunks(4).map(ends => "X[{ends[0]},{ends[1]},{ends[2]},{ends[3]}]")
   parts.append(code.loops.map(number => "Loop[{number}]"))
   title_line: Text = if title is some(words) { "title: {words}\n" } else { "" }
   "{title_line}pd: PD[{parts.join(", ")}]\n"
+}
+
+// Just the crossings, as a list of lists that other programs can read.
+pub fn write_bare(diagram: Diagram) -> Text {
+  code = printable_code(diagram)
+  refuse_plain_rings(diagram)
+  entries = code.ends.chunks(4).map(ends => "[{ends[0]},{ends[1]},{ends[2]},{ends[3]}]")
+  "[{entries.join(",")}]\n"
+}
+
+fn printable_code(diagram: Diagram) -> Code {
+  code = Code.of(diagram)
+  if (code.ends + code.loops).any(number => number > highest_strand) { fail TooManyStrands {} }
+  code
+}
+
+fn refuse_plain_rings(diagram: Diagram) {
+  var is_crossed = List.filled(diagram.rings.size, false)
+  for crossing in diagram.crossings {
+    is_crossed[crossing.over.ring] = true
+    is_crossed[crossing.under.ring] = true
+  }
+
+  if is_crossed.find(false) is some(ring) { fail PlainRing { ring } }
 }
 
 fn Code.of(diagram: Diagram) -> Code {

@@ -26,4 +26,5 @@ test "a code is refused if its numbers would be too high to read back" {
   loops = List.filled(999_999, Ring { strands: [] })
   expect write(Diagram(loops, []), none).ends_with(", Loop[999999]]\n")
   expect write(Diagram(loops + [loops[0]], []), none) fails TooManyStrands {}
+  expect write_bare(Diagram(loops + [loops[0]], [])) fails TooManyStrands {}
 }
