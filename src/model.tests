@@ -64,6 +64,11 @@ pub fn Code.text(self) -> Text {
   "pd: PD[{(crossings + @loops.map(strand => "Loop[{strand}]")).join(", ")}]\n"
 }
 
+// What --bare should print, which is what members got by deleting the rest by hand.
+pub fn Code.bare_text(self) -> Text {
+  @text().trim_prefix("pd: PD").replace("X", "").replace(" ", "")
+}
+
 // The ends by which a ring comes in to its crossings, if it comes in by `start`.
 fn Code.entrances(self, start: Int) -> List<Int> {
   var found: List<Int> = [start]

@@ -1,4 +1,5 @@
 // Compares the reading of codes and braids, and the printing of codes, with the model's.
+import ./diagram { Diagram }
 import ./listing { BadLine }
 import ./model { Code, Link, Reading }
 import ./pd_writer
@@ -32,7 +33,21 @@ fn expect_printed_and_read_back(list: Str) {
     shadow.refuse_unless_flat(again)
     expect Link.of(again) == link
     expect pd_writer.write(again, none) == printed
+    expect_bare_or_refused(stage.diagram, link)
   }
+}
+
+fn expect_bare_or_refused(diagram: Diagram, link: Link) {
+  if link.walks.find_where(walk => walk.is_empty()) is some(ring) {
+    expect pd_writer.write_bare(diagram) fails pd_writer.PlainRing { ring: named } and named == ring
+    return
+  }
+
+  bare = pd_writer.write_bare(diagram)
+  expect bare == link.code().bare_text()
+  again = diagram_of("pd: {bare}")
+  expect Link.of(again) == link
+  expect pd_writer.write_bare(again) == bare
 }
 
 test "every code of up to three crossings is read or refused as the model says, flat or not" {

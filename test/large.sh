@@ -47,6 +47,14 @@ code=0
 { cat list; echo 'ring: z'; } | "$PROGRAM" --pd > out 2> err || code=$?
 [ "$code" = 1 ] && [ ! -s out ] || { echo "a millionth number: exit code $code"; exit 1; }
 
+# --bare refuses that list in the same way, and prints the largest code that has no loop.
+code=0
+{ cat list; echo 'ring: z'; } | "$PROGRAM" --bare > out 2> bare_err || code=$?
+[ "$code" = 1 ] && [ ! -s out ] || { echo "a millionth number, bare: exit code $code"; exit 1; }
+cmp bare_err err
+braid 499999 1 | "$PROGRAM" --bare -o bare
+sed 's/^pd: PD//; s/, Loop\[999999\]//' code | tr -d 'X ' | cmp - bare
+
 # This takes 2,500 steps to undo.
 [ "$(braid 5000 1 5000 -1 | "$PROGRAM" --pd)" = 'pd: PD[Loop[1], Loop[2]]' ]
 
