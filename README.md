@@ -124,10 +124,14 @@ that runs in underneath, two ends get the same number just when a strand joins t
 a strand's number. The order of the numbers, the loops and the text are only tested, and so is reading
 the code back.
 
+**A bare code loses no ring, and has nothing to delete.** It's written only if every ring has a
+crossing, and a ring that it's refused for has none. It's one line of digits, commas and square
+brackets. That each entry has four numbers, and that they're `--pd`'s, is only tested.
+
 **A list that can't lie flat is refused, and one that can isn't refused as not flat.** The diagram is
 split into its connected parts, and every region of each part is traced once. It's accepted just when
 crossings − strands + regions = 2 in every part. Only an accepted diagram goes on to be drawn or
-printed, and nothing is saved until the page or the code is finished. `--pd` never draws.
+printed, and nothing is saved until the page or the code is finished. `--pd` and `--bare` never draw.
 
 That this count decides flatness is Euler's theorem, which is taken on trust. A list that's flat can
 still get no picture, with exit code 3.
@@ -174,7 +178,8 @@ These compare the program with a plain model, for every code of up to three cros
 up to four crossings in four places, and larger random ones.
 - A code or a braid has the right crossings, ring numbers and directions.
 - For the braids and the random lists, each step's code is printed as described above. It reads back as
-  the same diagram, and printing it again changes nothing.
+  the same diagram, and printing it again changes nothing. The same goes for its bare code, which is
+  refused just when the code has a loop.
 - On a few pages, the arrows, the crossings' signs and the report follow the code or the braid at every
   step.
 

@@ -69,6 +69,7 @@ fn run(options: Options) {
 
 fn output_for(given: Diagram, title: Text?, options: Options) -> Text {
   claim if options.pd or options.bare { sheet.render never called }
+  claim if options.bare and succeeds { pd_writer.write_bare returned result }
 
   if not options.pd and not options.bare {
     settings = sheet.Settings { title, show: options.show, label_all: options.labels }

@@ -29,10 +29,44 @@ pub fn write(diagram: Diagram, title: Text?) -> Text {
 
 // Just the crossings, as a list of lists that other programs can read.
 pub fn write_bare(diagram: Diagram) -> Text {
+  // No ring is lost, and that's the only reason to refuse a diagram that `write` accepts.
+  claim if succeeds {
+    every ring in 0..diagram.rings.size { is_crossed(diagram.crossings, ring) }
+  }
+
+  claim if fails PlainRing { ring } {
+    0 <= ring < diagram.rings.size and not is_crossed(diagram.crossings, ring)
+  }
+
+  claim (fails TooManyStrands {}) == (printable_code(diagram) fails TooManyStrands {})
+  claim if succeeds {
+    result.ends_with("\n") and is_bare(result.bytes[..result.size - 1])
+  }
+
   code = printable_code(diagram)
   refuse_plain_rings(diagram)
-  entries = code.ends.chunks(4).map(ends => "[{ends[0]},{ends[1]},{ends[2]},{ends[3]}]")
+  entries = code.ends.chunks(4).map(ends => bare_entry(ends))
+  prove every entry in entries { is_bare(entry.bytes) }
+  proof joining_stays_bare(entries)
   "[{entries.join(",")}]\n"
+}
+
+fn bare_entry(ends: [Int]) -> Text {
+  proved require ends.size == 4 and ends.all(number => number >= 0)
+  claim is_bare(result.bytes)
+
+  "[{ends[0]},{ends[1]},{ends[2]},{ends[3]}]"
+}
+
+spec fn is_bare(text: [u8]) -> Bool {
+  every byte in text { byte is '0'..='9' | ',' | '[' | ']' }
+}
+
+proof fn joining_stays_bare(entries: [Text]) {
+  require every entry in entries { is_bare(entry.bytes) }
+  claim is_bare(entries.join(","))
+
+  if entries.size > 0 { joining_stays_bare(entries[..entries.size - 1]) }
 }
 
 fn printable_code(diagram: Diagram) -> Code {
@@ -42,13 +76,19 @@ fn printable_code(diagram: Diagram) -> Code {
 }
 
 fn refuse_plain_rings(diagram: Diagram) {
-  var is_crossed = List.filled(diagram.rings.size, false)
-  for crossing in diagram.crossings {
-    is_crossed[crossing.over.ring] = true
-    is_crossed[crossing.under.ring] = true
+  var is_met = List.filled(diagram.rings.size, false)
+  for index, crossing in diagram.crossings {
+    invariant every ring, met in is_met { met == is_crossed(diagram.crossings[..index], ring) }
+
+    is_met[crossing.over.ring] = true
+    is_met[crossing.under.ring] = true
   }
 
-  if is_crossed.find(false) is some(ring) { fail PlainRing { ring } }
+  if is_met.find(false) is some(ring) { fail PlainRing { ring } }
+}
+
+spec fn is_crossed(crossings: [Crossing], ring: Int) -> Bool {
+  any crossing in crossings { crossing.over.ring == ring or crossing.under.ring == ring }
 }
 
 fn Code.of(diagram: Diagram) -> Code {
