@@ -119,14 +119,16 @@ their lowest strands, ahead of any that have no numbers, and that changes no cro
 This proof begins at the numbers that were read. Reading them from the text is only tested, and so are
 the direction of a ring that never goes under, and turning a braid into a code.
 
-**A printed code has the diagram's strands.** Going counterclockwise around each crossing from the end
-that runs in underneath, two ends get the same number just when a strand joins them, and no loop gets
-a strand's number. The order of the numbers, the loops and the text are only tested, and so is reading
-the code back.
+**A printed code's numbers match the diagram's strands.** Two ends get the same number just when a
+strand joins them, and no loop gets a strand's number.
 
-**A bare code loses no ring, and has nothing to delete.** It's written only if every ring has a
-crossing, and a ring that it's refused for has none. It's one line of digits, commas and square
-brackets. That each entry has four numbers, and that they're `--pd`'s, is only tested.
+**`--bare` refuses a diagram that has a ring with no crossings,** and the ring that it blames really has
+none. What it does print is one line of only digits, commas and square brackets.
+
+For both `--pd` and `--bare`, writing the numbers out is only tested: that every crossing is there, with
+its four numbers in the right order, and that the code reads back as the same diagram, not mirrored.
+So are the order in which strands are numbered, `--pd`'s loops, and that the two options give the same
+crossings.
 
 **A list that can't lie flat is refused, and one that can isn't refused as not flat.** The diagram is
 split into its connected parts, and every region of each part is traced once. It's accepted just when
@@ -139,16 +141,18 @@ still get no picture, with exit code 3.
 **A linking number** is (right-handed − left-handed) / 2, counting the crossings between the two
 rings. That the report prints it beside the right pair of rings is only tested.
 
-**Simplifying removes kinks and needless pairs, and nothing else.** A kink is where a rope crosses
-itself with no other crossing in between. A needless pair is where one stretch of rope goes over
-another and back, and neither crosses anything in between. Each step removes all that it can without
-using a crossing twice, and the last diagram has none left. Every step has the rings and the linking
-numbers of the first, and no crossing that's new or changed.
+**Simplifying for the page removes kinks and needless pairs, and nothing else.** A kink is where a rope
+crosses itself with no other crossing in between. A needless pair is where one stretch of rope goes
+over another and back, and neither crosses anything in between. Each step removes all that it can
+without using a crossing twice, and the last diagram has none left. Every step has the rings and the
+linking numbers of the first, and no crossing that's new or changed.
 
 That these two moves keep a knot the same is Reidemeister's theorem, which is taken on trust. That
-each step still lies flat, and that the page shows these steps, is only tested. What `--pd` simplifies
-is proved to keep its rings and linking numbers, and to end with no new crossing, kink or needless
-pair. That it's the page's last step is only tested.
+each step still lies flat, and that the page shows these steps, is only tested.
+
+**Simplifying for `--pd` and `--bare` keeps the rings and their linking numbers.** It adds or changes no
+crossing, and leaves no kink or needless pair. That it ends at the page's last step, and so with the
+same knot, is only tested. So is that `--show` picks the right diagram, given or simplified.
 
 None of the proofs says that the program finishes, or that it never panics.
 
