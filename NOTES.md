@@ -1,8 +1,7 @@
 # Notes
 
 ## Open questions
-- What should `--bare` do with a ring that has no crossings, whether it was given so or came free in simplifying? `--pd` prints a `Loop`, which rule 8 has no room for. Leaving it out would print a different link, against rule 6, so the diagram is refused with exit code 1.
-- Should a lone unknot be an exception, and print `[]`? That names no ring and doesn't read back, against rule 6, so it's refused too.
+None.
 
 ## Rules that must always hold
 1. Each picture has exactly the crossings in its list, with the right strand on top, and is never the mirror image.
