@@ -1,5 +1,6 @@
 import ./read_back
 import ./samples { Scribble, diagram_of }
+import ./viewer
 
 fn as_given(list: Str, title: Str? = none) -> Text {
   render(diagram_of(list), Settings { title, show: :given })
@@ -55,4 +56,9 @@ test "each rope is stroked along its own path" {
     link = "href=\"#{rope.cut('"').0}\""
     expect rope.count(link) == 3 and svg.count(link) == 3
   }
+}
+
+test "the figure-eight and the Borromean rings look the same when pasted below the trefoil" {
+  svg = as_given(each(samples.figure_eight, samples.borromean))
+  expect viewer.open(svg, above: as_given(samples.trefoil)) == viewer.open(svg)
 }

@@ -23,7 +23,9 @@ data Tag { name: Text, attributes: Map<Text, Text>, text: Text }
 // What an element inherits from those around it.
 data Context { origin: Point, anchor: Text, has_round_ends: Bool }
 
-pub fn open(svg: Str) -> Page {
+// `above` is what comes earlier in the same web page, where an id means the first element with it.
+pub fn open(svg: Str, above: Str = "") -> Page {
+  earlier = above.split('<').list()[1..].map(source => Tag(source))
   var page = Page { size: Point.zero(), marks: [] }, paths = Map<Text, Text>(), stroked = ""
   var around: List<Context> = [
     Context { origin: Point.zero(), anchor: "start", has_round_ends: false },
@@ -49,7 +51,10 @@ pub fn open(svg: Str) -> Page {
       "use" if tag.get("href") == stroked => page.add_stroke(tag)
       "use" => {
         stroked = tag.get("href")
-        path = paths.get(stroked.trim_prefix("#")) else panic("a rope has a path")
+        id = stroked.trim_prefix("#")
+        path = earlier.first_where(other => other.get("id") == id)?.get("d")
+          else paths.get(id)
+          else panic("a rope has a path")
         page.add_rope(tag, path, context)
       }
       "circle" => page.marks.push(:badge(Badge {
