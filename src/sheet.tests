@@ -58,6 +58,30 @@ test "each rope is stroked along its own path" {
   }
 }
 
+test "a picture looks as it does alone, whatever else is on its web page" {
+  set_time_limit(120s)
+  seed = each(600..608)
+  scribble = Scribble { seed: u32(seed), rings: 1 + seed % 3, corners: 5 }
+  other = Scribble { ..scribble, seed: u32(seed + 100) }
+
+  // All have the same title, and the braids differ only in which ropes are on top.
+  var svgs = List<Text>()
+  for list in [scribble.text(), other.text(), "braid: 1 1 1 2", "braid: -1 -1 -1 2"] {
+    for show in Show.all {
+      svgs.push(render(diagram_of(list), Settings {
+        title: "Ours",
+        show,
+        label_all: seed % 2 == 0,
+      }))
+    }
+  }
+
+  for svg in svgs {
+    alone = viewer.open(svg)
+    expect svgs.all(above => viewer.open(svg, above: above) == alone)
+  }
+}
+
 test "the figure-eight and the Borromean rings look the same when pasted below the trefoil" {
   svg = as_given(each(samples.figure_eight, samples.borromean))
   expect viewer.open(svg, above: as_given(samples.trefoil)) == viewer.open(svg)
