@@ -13,6 +13,8 @@ pair of rings links. It can also print the result as a PD code, or as a bare one
 that's refused, 2 for a wrong option or a file that can't be read or saved, and 3 if no clear picture
 was found.
 
+An SVG's text can be pasted into a web page, beside any others from this program.
+
 ## Writing a list
 
 A list has crossing lines, one PD code or one braid. `title:`, comments and `ring:` go with any of
@@ -177,6 +179,8 @@ These tests read the finished SVG, for the examples and for lists that are read 
 - The report's linking numbers are those of the ropes that bear its numbers, going by their arrows.
   The ropes pass their labels in the list's order.
 - Each step shades and names just the crossings that the next one lacks.
+- A page looks the same below another in one web page as it does alone. A rope's id has a 63-bit hash
+  of its shape, so two different ropes could share one only by a very remote chance.
 
 These compare the program with a plain model, for every code of up to three crossings, every braid of
 up to four crossings in four places, and larger random ones.

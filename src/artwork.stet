@@ -1,4 +1,5 @@
 // Writes one picture as SVG.
+import fnv
 import markup
 import vectors { vec2 }
 import ./geometry { Point }
@@ -80,12 +81,15 @@ fn label_markup(label: Label) -> Html {
 fn rope_markup(step: Int, ring: Int, rope: Rope) -> Html {
   colors = colors_of(ring)
   path = rope.arcs.map(arc => path_data(arc)).join(" ")
+
+  // All the pictures in a web page share their ids, so only ropes of one shape may have the same.
+  shape = Int(fnv.hash_64(path.bytes) >> 1)
   """
     <g class="rope" fill="none" stroke-linecap="round" stroke-linejoin="round">
-    <defs><path id="rope-{step}-{ring}" d="{path}"/></defs>
-    <use href="#rope-{step}-{ring}" stroke="{colors.edge}" stroke-width="{number(rope_width)}"/>
-    <use href="#rope-{step}-{ring}" stroke="{colors.body}" stroke-width="{number(rope_width - 3.0)}"/>
-    <use href="#rope-{step}-{ring}" stroke="{colors.shine}" stroke-width="3"/>
+    <defs><path id="rope-{step}-{ring}-{shape}" d="{path}"/></defs>
+    <use href="#rope-{step}-{ring}-{shape}" stroke="{colors.edge}" stroke-width="{number(rope_width)}"/>
+    <use href="#rope-{step}-{ring}-{shape}" stroke="{colors.body}" stroke-width="{number(rope_width - 3.0)}"/>
+    <use href="#rope-{step}-{ring}-{shape}" stroke="{colors.shine}" stroke-width="3"/>
     </g>
 
     """
