@@ -222,3 +222,19 @@ test "--bare refuses a ring that simplifying frees, but prints it as given" with
 test "--help tells of --bare" with scenarios {
   with_tool(() => { expect run_command("--help").stdout.contains("--bare") })
 }
+
+const trefoil_lines = "A: a e* b d*\nB: c a* d f*\nC: e c* f b*\n"
+const trefoil_code = "pd: PD[X[1,5,2,4], X[3,1,4,6], X[5,3,6,2]]\n"
+
+test "refuses a line that begins like #4:, and skips other comments" with scenarios {
+  with_tool(() => {
+    expect run_command("--pd", input: trefoil_lines + "#4: p r* q s*\n#5: r p* s q*\n") == refusal(
+      1,
+      "line 4: this could be a crossing or a comment. Drop the # for a crossing, or put a space "
+        + "after it for a comment",
+    )
+
+    comments = "# 4: p r* q s*\n#D: r p* s q*\n#4 and #5: left out\n"
+    expect run_command("--pd", input: comments + trefoil_lines) == printed(trefoil_code)
+  })
+}
