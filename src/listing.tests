@@ -67,3 +67,53 @@ test "a list has crossing lines, one code or one braid" {
 test "a code ends with the line on which its brackets are closed" {
   expect parse("pd: X[1,3,2,4],\nX[3,1,4,2]") fails BadLine { line: 2, mistake: :mixture }
 }
+
+// One list in each notation, by lines.
+const lists: List<List<Text>> = [
+  ["title: T", "A: a c* b d*", "c a* d b*", "ring: z"],
+  ["pd: PD[X[1,3,", "2,4],", "X[3,1,4,2]]", "ring: z"],
+  ["title: T", "braid: 1 1"],
+]
+
+fn with_line(lines: [Text], at: Int, line: Str) -> Text {
+  (lines[..at] + [copy line] + lines[at..]).join("\n")
+}
+
+test "a line that begins with #, digits and a colon is refused, wherever it is" {
+  (before, between) = (each("", " ", "\t  "), each("", " ", " \t"))
+  number = each("0", "4", "007", "1234567890".repeat(3))
+  line = "{before}#{number}{between}:{each("", " p r* q s*", "a: note")}"
+  for lines in lists {
+    for at in 0..=lines.size {
+      expect parse(with_line(lines, at, line)) fails BadLine { line: number_given, .. }
+        and number_given == at + 1
+    }
+  }
+}
+
+test "any other line that begins with # is skipped, wherever it is" {
+  comment = each(
+    "#",
+    "#:",
+    "# :",
+    "#4",
+    "# 4:",
+    "#\t4:",
+    "##4:",
+    "#4a:",
+    "#a4:",
+    "#4 4:",
+    "#-4:",
+    "#+4:",
+    "#4.0:",
+    "#4;",
+    "#٤:",
+    "#4 and #5:",
+    "#D: #4:",
+  )
+  for lines in lists {
+    for at in 0..=lines.size {
+      expect parse(with_line(lines, at, " {comment} p r* q s*")) == parse(with_line(lines, at, ""))
+    }
+  }
+}
