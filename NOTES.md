@@ -14,6 +14,7 @@ None.
 8. What `--bare` prints can be pasted as it is: one line with only digits, commas and square brackets, and four numbers in every entry.
 9. A bare code's crossings are those that `--pd` prints for the same list, in the same order and with the same numbers.
 10. A picture shows its own knot, whatever other pictures share its web page.
+11. A line that begins like `#4:` is never skipped without a word.
 
 ## Other rules
 - One step removes every kink and pair that it can without using a crossing twice. Ropes are never slid across a crossing, so the last picture may not be the simplest one possible.

@@ -20,6 +20,10 @@ An SVG's text can be pasted into a web page, beside any others from this program
 A list has crossing lines, one PD code or one braid. `title:`, comments and `ring:` go with any of
 them, and `ring:` rings come last. A code's or a braid's crossings are `#1`, `#2` and so on.
 
+A line that begins with `#` is a comment, unless digits and then a colon follow, as in `#4:` or `#4 :`.
+That could be meant as a crossing, so it's refused in every notation, even inside a code. Drop the `#`
+for a crossing, or put a space after it for a comment.
+
 ### Crossing lines
 
 Name each strand, which is a stretch of rope from one crossing to the next. Then write a line for

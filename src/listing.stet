@@ -26,6 +26,7 @@ pub data Listing {
 
 pub type Mistake =
   | unprintable
+  | crossing_or_comment
   | bad_name(Text)
   | second_title
   | ring_needs_one_name
@@ -46,6 +47,9 @@ pub data BadLine { line: Int, mistake: Mistake }
 pub fn BadLine.message(self) -> Text {
   reason: Text = match @mistake {
     :unprintable => "this has a character that can't be printed"
+    :crossing_or_comment =>
+      "this could be a crossing or a comment. Drop the # for a crossing, or put a space after it "
+        + "for a comment"
     :bad_name(name) => "'{name}' isn't a name, which is one word with no * or : in it"
     :second_title => "the list already has a title"
     :ring_needs_one_name => "a plain ring has one name, as in 'ring: a'"
@@ -71,6 +75,10 @@ pub fn parse(text: Str) -> Listing {
   var listing = Listing {}, names = Set<Text>(), code: pd_reader.Reader? = none
   for index, line in text.trim_prefix("\u{feff}").lines() {
     content = line.trim()
+    if begins_like_crossing_number(content) {
+      fail BadLine { line: index + 1, mistake: :crossing_or_comment }
+    }
+
     if content.is_empty() or is_comment(content) { continue }
     listing.add_line(index + 1, content, edit names, edit code) catch Mistake(mistake) {
       fail BadLine { line: index + 1, mistake }
@@ -84,6 +92,13 @@ pub fn parse(text: Str) -> Listing {
 
   if code is some(unclosed) { fail unclosed.never_closed() }
   listing
+}
+
+// The pictures give crossings names such as #4, so a line that begins `#4:` may be meant as one.
+fn begins_like_crossing_number(content: Str) -> Bool {
+  (head, some(_)) = content.cut(':') else return false
+  digits = head.trim_end().strip_prefix("#") else return false
+  not digits.is_empty() and digits.bytes.all(byte => byte.is_digit())
 }
 
 // What an editor would show on a new line isn't part of a comment, so it's never skipped unread.
@@ -139,7 +154,7 @@ fn Listing.use_notation(edit self, notation: Notation) {
   @notation = notation
 }
 
-// No name in a list can begin with #, since that line would be a comment.
+// No name in a list can begin with #, since that line would be a comment, or refused.
 fn Listing.next_crossing_name(self) -> Text { "#{@entries.size + 1}" }
 
 fn Listing.add_parts(edit self, parts: [Part]) {
