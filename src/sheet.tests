@@ -1,3 +1,4 @@
+import tasks
 import ./read_back
 import ./samples { Scribble, diagram_of }
 import ./viewer
@@ -85,4 +86,13 @@ test "a picture looks as it does alone, whatever else is on its web page" {
 test "the figure-eight and the Borromean rings look the same when pasted below the trefoil" {
   svg = as_given(each(samples.figure_eight, samples.borromean))
   expect viewer.open(svg, above: as_given(samples.trefoil)) == viewer.open(svg)
+}
+
+test "--show simplified doesn't keep the steps of a long braid" {
+  given = diagram_of("braid: {"1 ".repeat(500)}{"-1 ".repeat(500)}")
+  svg = tasks.isolated(limits: tasks.Limits { memory: 4 << 20 }, () => render(given, Settings {
+    show: :simplified,
+  }))
+
+  expect svg.contains("Simplified: 0 crossings")
 }
