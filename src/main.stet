@@ -71,6 +71,11 @@ fn output_for(given: Diagram, title: Text?, options: Options) -> Text {
   claim if options.pd or options.bare { sheet.render never called }
   claim if options.bare and succeeds { pd_writer.write_bare returned result }
 
+  // All the steps together can take gigabytes, so they're only kept for a page that shows them.
+  claim before simplify.stages(_) {
+    options.show is :steps and not options.pd and not options.bare
+  }
+
   if not options.pd and not options.bare {
     settings = sheet.Settings { title, show: options.show, label_all: options.labels }
     return sheet.render(given, settings)
