@@ -209,7 +209,8 @@ huge page, and there may be no picture.
 
 `--pd` reads and prints the largest code, of half a million crossings, in about a second and 500 MB if
 it's in one piece and has nothing to remove. Undoing a braid of 40,000 crossings, two pairs at a step,
-takes half a minute.
+takes half a minute. Like `--pd`, `--show simplified` keeps no earlier steps, so its memory grows only
+with the list and the one picture: 12 MB for a braid of 8,000 crossings that comes undone.
 
 ## The code
 

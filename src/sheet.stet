@@ -30,7 +30,7 @@ fn stages_to_show(given: Diagram, show: Show) -> List<Stage> {
   match show {
     :steps => simplify.stages(given)
     :given => [Stage { diagram: given }]
-    :simplified => copy simplify.stages(given).last_items(1)
+    :simplified => [Stage { diagram: simplify.last_diagram(given) }]
   }
 }
 
