@@ -156,9 +156,9 @@ linking numbers of the first, and no crossing that's new or changed.
 That these two moves keep a knot the same is Reidemeister's theorem, which is taken on trust. That
 each step still lies flat, and that the page shows these steps, is only tested.
 
-**Simplifying for `--pd` and `--bare` keeps the rings and their linking numbers.** It adds or changes no
-crossing, and leaves no kink or needless pair. That it ends at the page's last step, and so with the
-same knot, is only tested. So is that `--show` picks the right diagram, given or simplified.
+**Simplifying for `--show simplified`, `--pd` and `--bare` ends at the last of those steps,** so all of
+that holds for them too. The list of every step is only made for a page that shows every step. That
+`--show` picks the right diagram, given or simplified, is only tested, and so is the memory it takes.
 
 None of the proofs says that the program finishes, or that it never panics.
 

@@ -44,6 +44,10 @@ pub fn stages(given: Diagram) -> List<Stage> {
   claim every i, stage in result { stage.twists.is_empty() == (i == result.size - 1) }
   claim has_no_move(result[result.size - 1].diagram.crossings)
 
+  // Each stage depends only on the one before, which lets `last_diagram` retrace them.
+  claim every stage in result { stage.twists == find_twists(stage.diagram) }
+  claim every i in 1..result.size { result[i].diagram == next_diagram(result[i - 1].diagram) }
+
   var done = List<Stage>(), current = given
   loop {
     twists = find_twists(current)
@@ -58,13 +62,24 @@ pub fn last_diagram(given: Diagram) -> Diagram {
   claim result.rings == given.rings
   claim links_alike(result, given) and has_no_new_crossings(result, given)
   claim has_no_move(result.crossings)
+  claim if stages(given) returns all { all[all.size - 1].diagram == result }
 
+  spec var step = 0
   var current = given
   loop {
+    invariant if stages(given) returns all { 0 <= step < all.size and all[step].diagram == current }
+
     twists = find_twists(current)
     if twists.is_empty() { return current }
     untwist_all(edit current, twists)
+    spec step += 1
   }
+}
+
+spec fn next_diagram(diagram: Diagram) -> Diagram {
+  var next = diagram
+  untwist_all(edit next, find_twists(diagram))
+  next
 }
 
 spec fn links_alike(one: Diagram, other: Diagram) -> Bool {
