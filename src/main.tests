@@ -238,3 +238,19 @@ test "refuses a line that begins like #4:, and skips other comments" with scenar
     expect run_command("--pd", input: comments + trefoil_lines) == printed(trefoil_code)
   })
 }
+
+test "saves over another file that has the list's text, if the list is a named file"
+    with scenarios {
+  with_tool(() => {
+    code = "title: Trefoil\n" + trefoil_code
+    write_file("a.knot", code)
+    for _ in 0..2 {
+      expect run_command("a.knot --pd -o b.knot") == CommandResult {}
+    }
+
+    expect run_command("a.knot -o ./a.knot") == refusal(2, "--out names the list itself")
+    expect run_command("-o b.knot", input: code)
+      == refusal(2, "--out names a file with the same text as the list")
+    expect read_file("a.knot") == code and read_file("b.knot") == code
+  })
+}
