@@ -15,6 +15,7 @@ None.
 9. A bare code's crossings are those that `--pd` prints for the same list, in the same order and with the same numbers.
 10. A picture shows its own knot, whatever other pictures share its web page.
 11. A line that begins like `#4:` is never skipped without a word.
+12. The file that my list is read from is never saved over, however the list reaches the program.
 
 ## Other rules
 - One step removes every kink and pair that it can without using a crossing twice. Ropes are never slid across a crossing, so the last picture may not be the simplest one possible.
@@ -33,4 +34,6 @@ None.
 - With more than eight rings, the pairs that never cross share one line of the report.
 - Lines end with LF or CR LF. Any other line break is refused, even in a comment.
 - An empty list is refused, and so are control characters outside comments and two crossings with one name. A crossing can't be named `title`, `ring`, `pd` or `braid`.
-- A run that fails leaves the output file as it was, and `--out` may not name a file that holds the list, even with `--pd` or `--bare`, or if the list came in on standard input.
+- A run that fails leaves the output file as it was.
+- A file that standard input is redirected from is refused as "the list itself" if only part of its text was left to read.
+- A symbolic link to the file that's on standard input counts as standard input, as `/dev/stdin` does.

@@ -13,6 +13,11 @@ pair of rings links. It can also print the result as a PD code, or as a bare one
 that's refused, 2 for a wrong option or a file that can't be read or saved, and 3 if no clear picture
 was found.
 
+`-o` won't save over the list. If the list is an ordinary file that's named as the argument, just that
+file is refused, under any name or link. If it comes on standard input or through a pipe, any file with
+the same text is refused. Both have exit code 2. A pipe that changes the text on the way, as `grep`
+might, hides which file it came from, and that file isn't protected.
+
 An SVG's text can be pasted into a web page, beside any others from this program.
 
 ## Writing a list
@@ -194,6 +199,9 @@ up to four crossings in four places, and larger random ones.
   refused just when the code has a loop.
 - On a few pages, the arrows, the crossings' signs and the report follow the code or the braid at every
   step.
+
+A script gives the built program a list by name, by link, on standard input and through pipes. It checks
+that the list's file is never saved over, and that a copy is refused only as described above.
 
 These test the two theorems as they're used here.
 - Of all the connected lists of up to three crossings, as many are accepted as Tutte's formula says
