@@ -254,3 +254,17 @@ test "saves over another file that has the list's text, if the list is a named f
     expect read_file("a.knot") == code and read_file("b.knot") == code
   })
 }
+
+test "reads a list with no-break spaces, and leaves those in its title" with scenarios {
+  with_tool(() => {
+    title = "title: Knot\u{a0}3_1\n"
+    code = "pd:\u{a0}PD[X[1,\u{a0}5,\u{2009}2,\u{202f}4],\u{a0}X[3,1,4,6],\n"
+      + "\u{a0}\u{a0}X[5,3,6,2]]\u{a0}\n"
+    expect run_command("--pd", input: title + code) == printed(title + trefoil_code)
+
+    lines = "\u{a0}# A trefoil and a ring\n\u{a0}\nA:\u{a0}a\u{a0}e* b d*\u{a0}\n"
+      + "B: c a*\u{3000}d f*\nC: e c* f b*\nring:\u{a0}z\n"
+    expect run_command("--pd", input: lines)
+      == printed("pd: PD[X[1,5,2,4], X[3,1,4,6], X[5,3,6,2], Loop[7]]\n")
+  })
+}
