@@ -117,3 +117,33 @@ test "any other line that begins with # is skipped, wherever it is" {
     }
   }
 }
+
+// Unicode's category Zs.
+const spaces = " \u{a0}\u{1680}\u{2000}\u{2001}\u{2002}\u{2003}\u{2004}\u{2005}\u{2006}\u{2007}"
+  + "\u{2008}\u{2009}\u{200a}\u{202f}\u{205f}\u{3000}"
+
+fn outcome(text: Str) -> (Listing?, BadLine?) {
+  (parse(text), none) catch bad { (none, bad) }
+}
+
+test "any space, put anywhere outside a title, does what a plain one does" {
+  space = each(spaces.char_list())
+  list = each(
+    "# Note\n\nA: a c* b d*\r\nc a* d b*\nring: z",
+    "pd: PD[X[10,3,\n\n# Note\n2,4], Loop[7]]\n",
+    "braid: [1, -12 3]",
+    "ring: z\n#4: p r* q s*",
+    "pd: [\ntitle: a b",
+  )
+  for at in 0..=list.size {
+    expect outcome("{list[..at]}{space}{list[at..]}") == outcome("{list[..at]} {list[at..]}")
+  }
+}
+
+test "a title keeps every space but the plain ones at its ends" {
+  space = each(spaces.char_list()[1..])
+  title = "{space}a{space}b:{space}"
+  expect parse("{space}title{space}: {title} \r\n").title == title
+  expect parse("title:{space}").title == "{space}"
+  expect parse("title: a\r{space}") fails BadLine { line: 1, mistake: :unprintable }
+}
