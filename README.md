@@ -29,6 +29,9 @@ A line that begins with `#` is a comment, unless digits and then a colon follow,
 That could be meant as a crossing, so it's refused in every notation, even inside a code. Drop the `#`
 for a crossing, or put a space after it for a comment.
 
+Every Unicode space (category Zs), such as a no-break space, counts as a plain one, except after
+`title:`.
+
 ### Crossing lines
 
 Name each strand, which is a stretch of rope from one crossing to the next. Then write a line for

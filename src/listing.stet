@@ -1,4 +1,5 @@
 // Reads the lines of a crossing list, without asking how they connect.
+import unicode
 import ./braid
 import ./pd_reader
 
@@ -74,7 +75,8 @@ pub fn BadLine.message(self) -> Text {
 pub fn parse(text: Str) -> Listing {
   var listing = Listing {}, names = Set<Text>(), code: pd_reader.Reader? = none
   for index, line in text.trim_prefix("\u{feff}").lines() {
-    content = line.trim()
+    spaced = with_plain_spaces(line)
+    content = spaced.trim()
     if begins_like_crossing_number(content) {
       fail BadLine { line: index + 1, mistake: :crossing_or_comment }
     }
@@ -92,6 +94,19 @@ pub fn parse(text: Str) -> Listing {
 
   if code is some(unclosed) { fail unclosed.never_closed() }
   listing
+}
+
+// Turns each of Unicode's spaces into a plain one, except in the words of a title.
+fn with_plain_spaces(line: Str) -> Text {
+  if line.is_ascii() { return line }
+  var plain = ""
+  for c in line.chars {
+    plain.push_char(if unicode.category(c) is :space_separator { ' ' } else { c })
+  }
+
+  head = plain.cut(':').0
+  if head.trim() == "title" and line.cut(':').1 is some(words) { return "{head}:{words}" }
+  plain
 }
 
 // The pictures give crossings names such as #4, so a line that begins `#4:` may be meant as one.

@@ -136,6 +136,7 @@ test "any space, put anywhere outside a title, does what a plain one does" {
     "pd: [\ntitle: a b",
   )
   for at in 0..=list.size {
+    if list[..at].contains("title:") { break }
     expect outcome("{list[..at]}{space}{list[at..]}") == outcome("{list[..at]} {list[at..]}")
   }
 }
