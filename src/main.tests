@@ -268,3 +268,13 @@ test "reads a list with no-break spaces, and leaves those in its title" with sce
       == printed("pd: PD[X[1,5,2,4], X[3,1,4,6], X[5,3,6,2], Loop[7]]\n")
   })
 }
+
+test "gives the number of a character that can't be seen" with scenarios {
+  with_tool(() => {
+    expect run_command("--bare", input: "braid: 1\u{a0}1\u{200b} 1\n") == refusal(
+      1,
+      "line 1: a braid has whole numbers from -99 to 99, never 0, but not '1\u{200b}'. "
+        + "This line has the character U+200B",
+    )
+  })
+}
