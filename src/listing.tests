@@ -148,3 +148,63 @@ test "a title keeps every space but the plain ones at its ends" {
   expect parse("title:{space}").title == "{space}"
   expect parse("title: a\r{space}") fails BadLine { line: 1, mistake: :unprintable }
 }
+
+// The numbers of the characters that a list's refusal names.
+fn named_characters(text: Str) -> List<Text> {
+  bad = outcome(text).1 else panic("the list is refused")
+  bad.message().words().filter(word => word.starts_with("U+")).map(word => copy word)
+}
+
+// A code and two braids, cut after the colon. A typeset minus is no fault in a braid.
+const pasted: List<(Text, Text)> = [
+  ("pd:", " PD[X[10,3,\n2,4], Loop[7]]"),
+  ("braid:", " [−1, 12 −3]"),
+  ("braid:", " −1 2"),
+]
+
+test "a character outside ASCII is named by its number, anywhere in a code or a braid" {
+  (odd, number) = each(
+    ("\u{85}", "U+0085"),
+    ("\u{ad}", "U+00AD"),
+    ("é", "U+00E9"),
+    ("٤", "U+0664"),
+    ("\u{200b}", "U+200B"),
+    ("\u{200e}", "U+200E"),
+    ("–", "U+2013"),
+    ("\u{2028}", "U+2028"),
+    ("\u{feff}", "U+FEFF"),
+    ("，", "U+FF0C"),
+    ("］", "U+FF3D"),
+    ("\u{ffff}", "U+FFFF"),
+    ("𝟏", "U+1D7CF"),
+  )
+  (head, rest) = each(pasted)
+  for (at, _) in unicode.char_indices(rest + " ") {
+    expect named_characters("{head}{rest[..at]}{odd}{rest[at..]}") == [number]
+  }
+}
+
+test "a character that can't be seen is named before and after a code or a braid too" {
+  (odd, number) = each(("\u{200b}", "U+200B"), ("\u{200e}", "U+200E"), ("\u{feff}", "U+FEFF"))
+  (head, rest) = each(pasted)
+  for at in 0..head.size {
+    expect named_characters("\n{head[..at]}{odd}{head[at..]}{rest}") == [number]
+  }
+
+  expect named_characters("\n{odd}\n{head}{rest}") == [number]
+  expect named_characters("{head}{rest}\n{odd}") == [number]
+}
+
+test "a character is named only if it's at fault" {
+  expect named_characters(each("pd: X[1,−3,2,4]", "braid: 1−2")) == ["U+2212"]
+  expect named_characters("title: é\u{200d}\u{200e}") == ["U+200E"]
+  list = each(
+    "braid: −100",
+    "braid: [−1",
+    "braid: 1 \u{1}",
+    "pd: X[1,a,2,4]",
+    "α β* γ",
+    "title: a\ntitle: \u{200d}",
+  )
+  expect named_characters(list).is_empty()
+}
