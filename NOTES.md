@@ -32,6 +32,7 @@ None.
 - A crossing's label is placed clear of the underpasses, the rings' numbers and the arrows, and may lie on a rope. A name that has no such place is cut short with `…`, and left out if even that has none. In a crowded picture, short labels may touch each other.
 - With more than eight rings, colors may look alike or repeat, so only the numbers tell rings apart.
 - With more than eight rings, the pairs that never cross share one line of the report.
+- A refusal gives the number of just the first character at fault. It also does so on any line for one outside ASCII that can't be printed, and for an invisible one in a line that can't be read as a crossing, which may be a spoiled `pd:` or `braid:`.
 - Lines end with LF or CR LF. Any other line break is refused, even in a comment.
 - An empty list is refused, and so are control characters outside comments and two crossings with one name. A crossing can't be named `title`, `ring`, `pd` or `braid`.
 - A run that fails leaves the output file as it was.

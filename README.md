@@ -30,7 +30,8 @@ That could be meant as a crossing, so it's refused in every notation, even insid
 for a crossing, or put a space after it for a comment.
 
 Every Unicode space (category Zs), such as a no-break space, counts as a plain one, except after
-`title:`.
+`title:`. When a code or a braid is refused for any other character outside ASCII, the message gives its
+number, such as `U+200B`.
 
 ### Crossing lines
 
@@ -122,8 +123,8 @@ are the ones that those strands make, with the plain rings last. The strands are
 each has two ends, and no plain ring's name is in use.
 
 The proof begins at the words of a crossing's line, which are read as written if the line is accepted.
-Splitting the text into lines, names and a title is only tested, and so are the error messages, the
-order of the rings and the way that each runs.
+Splitting the text into lines, comments, names and a title is only tested, and so are Unicode's spaces,
+the error messages, the order of the rings and the way that each runs.
 
 **A code keeps its directions.** Its diagram has its crossings and strands in the same way, and at each
 crossing the first strand runs in underneath. It's refused for its directions only if no choice of

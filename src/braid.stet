@@ -21,6 +21,7 @@ pub fn Flaw.message(self) -> Text {
 
 const brackets = ascii_set("()[]\{}")
 const separators = ascii_set(", \t")
+const before_numbers = ascii_set(":([\{, \t")
 
 pub fn parse(text: Str) -> List<Letter> {
   inside = without_brackets(text.trim())
@@ -38,6 +39,11 @@ fn without_brackets(text: Str) -> Str {
 
 // A braid that's copied from a typeset page has a true minus sign.
 fn parse_letter(word: Str) -> Letter? { Letter.of(try word.replace("−", "-").to_int()) }
+
+// The words of a line, less the typeset minus that each may begin with.
+pub fn without_signs(line: Str) -> Text {
+  line.split_in(before_numbers).map(word => word.trim_prefix("−")).join(" ")
+}
 
 // The closed braid, as the parts of a PD code.
 //

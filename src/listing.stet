@@ -42,11 +42,14 @@ pub type Mistake =
   | mixture
   | bad_code(pd_reader.Flaw, Int)  // and the line on which the code begins
   | bad_braid(braid.Flaw)
+  | with_culprit(Mistake, Char)  // a character outside ASCII that the mistake may come from
 
 pub data BadLine { line: Int, mistake: Mistake }
 
-pub fn BadLine.message(self) -> Text {
-  reason: Text = match @mistake {
+pub fn BadLine.message(self) -> Text { "line {@line}: {@mistake.reason(@line)}" }
+
+fn Mistake.reason(self, line: Int) -> Text {
+  match self {
     :unprintable => "this has a character that can't be printed"
     :crossing_or_comment =>
       "this could be a crossing or a comment. Drop the # for a crossing, or put a space after it "
@@ -64,12 +67,12 @@ pub fn BadLine.message(self) -> Text {
     :two_directions(one, other) =>
       "the underpasses at {one} and {other} disagree about their ring's direction"
     :mixture => "a list has crossing lines, one PD code or one braid, and can't mix them"
-    :bad_code(flaw, first_line) if first_line == @line => flaw.message()
+    :bad_code(flaw, first_line) if first_line == line => flaw.message()
     :bad_code(flaw, first_line) => "{flaw.message()} (it begins on line {first_line})"
     :bad_braid(flaw) => flaw.message()
+    :with_culprit(mistake, culprit) =>
+      "{mistake.reason(line)}. This line has the character U+{Int(culprit).hex(4).upper_ascii()}"
   }
-
-  "line {@line}: {reason}"
 }
 
 pub fn parse(text: Str) -> Listing {
@@ -83,7 +86,7 @@ pub fn parse(text: Str) -> Listing {
 
     if content.is_empty() or is_comment(content) { continue }
     listing.add_line(index + 1, content, edit names, edit code) catch Mistake(mistake) {
-      fail BadLine { line: index + 1, mistake }
+      fail BadLine { line: index + 1, mistake: mistake.with_any_culprit(content) }
     }
 
     if code is some(closed) and not closed.is_open() {
@@ -94,6 +97,22 @@ pub fn parse(text: Str) -> Listing {
 
   if code is some(unclosed) { fail unclosed.never_closed() }
   listing
+}
+
+fn Mistake.with_any_culprit(self, content: Str) -> Mistake {
+  suspects = match self {
+    :unprintable => copy content.char_list().filter(c => is_unprintable(c)).first_items(1)
+    :bad_code(:stray(word), _) => word.char_list()
+    :bad_braid(_) => braid.without_signs(content).char_list()
+
+    // A code or a braid is taken for a crossing's line if something invisible spoils its keyword.
+    :mixture | :bad_name(_) | :not_four_ends(_) | :no_top =>
+      content.char_list().filter(c => unicode.is_default_ignorable(c))
+    else => []
+  }
+
+  culprit = suspects.first_where(c => Int(c) > 0x7f) else return self
+  :with_culprit(self, culprit)
 }
 
 // Turns each of Unicode's spaces into a plain one, except in the words of a title.

@@ -25,9 +25,10 @@ test "names the line and the mistake" {
   expect parse("A B: a b* c d") fails BadLine { line: 1, mistake: :bad_name("A B") }
   expect parse("ring: a b") fails BadLine { line: 1, mistake: :ring_needs_one_name }
   expect parse("title: a\ntitle: b") fails BadLine { line: 2, mistake: :second_title }
-  expect parse(each("title: a\u{1}", "ring: \u{ffff}")) fails BadLine {
+  expect parse("title: a\u{1}") fails BadLine { line: 1, mistake: :unprintable }
+  expect parse("ring: \u{ffff}") fails BadLine {
     line: 1,
-    mistake: :unprintable,
+    mistake: :with_culprit(:unprintable, '\u{ffff}'),
   }
 
   expect parse("A: a b* c d\nA: a b* c d") fails BadLine {
@@ -47,7 +48,13 @@ test "whatever ends a line in an editor, the list is read in full or refused" {
   at = each(1..lines.size)
   ending = each("\n", "\r\n", "\r", "\u{b}", "\u{c}", "\u{85}", "\u{2028}", "\u{2029}")
   found = parse(lines[..at].join("\n") + ending + lines[at..].join("\n")) catch bad {
-    expect bad == BadLine { line: at, mistake: :unprintable } and not ending.ends_with("\n")
+    mistake: Mistake = if ending.is_ascii() {
+      :unprintable
+    } else {
+      :with_culprit(:unprintable, ending.char_list()[0])
+    }
+
+    expect bad == BadLine { line: at, mistake } and not ending.ends_with("\n")
     return
   }
 

@@ -1,6 +1,6 @@
 // Reads the crossings and loops of a PD code, which may take several lines.
 import scan
-import ./listing { BadLine, Part }
+import ./listing { BadLine, Mistake, Part }
 import ./pd_writer { highest_strand }
 
 pub type Flaw =
@@ -49,7 +49,7 @@ const separators = ascii_set("()[]\{}, \t")
 pub fn Reader.add_line(edit self, line: Int, text: Str) {
   var scanner = scan.new(text)
   while scanner.skip_to_token() is some(first) {
-    token = @next_token(edit scanner, first) catch flaw { fail @refusal(line, flaw) }
+    token = @next_token(edit scanner, first) catch flaw { fail Mistake.bad_code(flaw, @first_line) }
     @tokens.push((token, line))
   }
 }
