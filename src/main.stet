@@ -57,6 +57,11 @@ claim before io.save_or_print(_, _) {
 claim never uses files except [files.read, io.save_or_print]
 
 fn run(options: Options) {
+  // All the steps together can take gigabytes, so they're only kept for a page that shows them.
+  claim before simplify.stages(_) {
+    options.show is :steps and not options.pd and not options.bare
+  }
+
   input = io.reader_or_stdin(options.file?.path()).read_all()
   text = input.utf8() else fail NotText {}
   list = listing.parse(text)
@@ -74,11 +79,6 @@ fn run(options: Options) {
 fn output_for(given: Diagram, title: Text?, options: Options) -> Text {
   claim if options.pd or options.bare { sheet.render never called }
   claim if options.bare and succeeds { pd_writer.write_bare returned result }
-
-  // All the steps together can take gigabytes, so they're only kept for a page that shows them.
-  claim before simplify.stages(_) {
-    options.show is :steps and not options.pd and not options.bare
-  }
 
   if not options.pd and not options.bare {
     settings = sheet.Settings { title, show: options.show, label_all: options.labels }
