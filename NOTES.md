@@ -1,7 +1,7 @@
 # Notes
 
 ## Open questions
-None.
+- Should a piped list ever be saved over an existing file? A pipe that changes the text, as in `grep -v title a.knot | knots -o a.knot`, hides where it came from, so `a.knot` is replaced. Only refusing every existing file would keep rule 12 there, and the ticket refuses just those with the same text.
 
 ## Rules that must always hold
 1. Each picture has exactly the crossings in its list, with the right strand on top, and is never the mirror image.
