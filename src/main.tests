@@ -2,14 +2,24 @@
 import server/scenarios { CommandResult, read_file, run_command, write_file }
 
 const hopf = "title: Hopf link\nA: a c* b d*\nB: c a* d b*\n"
+const trefoil_lines = "A: a e* b d*\nB: c a* d f*\nC: e c* f b*\n"
+const trefoil_code = "pd: PD[X[1,5,2,4], X[3,1,4,6], X[5,3,6,2]]\n"
 
 fn with_tool(scene: fn()) {
   scenarios.run(main, autostart: false, files: [("hopf", hopf)], scene)
 }
 
+fn printed(list: Str) -> CommandResult { CommandResult { stdout: list } }
+
 fn refusal(exit_code: u8, message: Str) -> CommandResult {
   CommandResult { exit_code, stderr: "knots: {message}\n" }
 }
+
+fn plain_ring_refusal(ring: Int) -> CommandResult {
+  refusal(1, "--bare can't write ring {ring}, which would have no crossings. --pd alone can")
+}
+
+// Reading a list
 
 test "reads a file or standard input" with scenarios {
   with_tool(() => {
@@ -20,6 +30,33 @@ test "reads a file or standard input" with scenarios {
   })
 }
 
+test "reads a list with no-break spaces, and leaves those in its title" with scenarios {
+  with_tool(() => {
+    title = "title: Knot\u{a0}3_1\n"
+    code = "pd:\u{a0}PD[X[1,\u{a0}5,\u{2009}2,\u{202f}4],\u{a0}X[3,1,4,6],\n"
+      + "\u{a0}\u{a0}X[5,3,6,2]]\u{a0}\n"
+    expect run_command("--pd", input: title + code) == printed(title + trefoil_code)
+
+    lines = "\u{a0}# A trefoil and a ring\n\u{a0}\nA:\u{a0}a\u{a0}e* b d*\u{a0}\n"
+      + "B: c a*\u{3000}d f*\nC: e c* f b*\nring:\u{a0}z\n"
+    expect run_command("--pd", input: lines)
+      == printed("pd: PD[X[1,5,2,4], X[3,1,4,6], X[5,3,6,2], Loop[7]]\n")
+  })
+}
+
+test "refuses a line that begins like #4:, and skips other comments" with scenarios {
+  with_tool(() => {
+    expect run_command("--pd", input: trefoil_lines + "#4: p r* q s*\n#5: r p* s q*\n") == refusal(
+      1,
+      "line 4: this could be a crossing or a comment. Drop the # for a crossing, or put a space "
+        + "after it for a comment",
+    )
+
+    comments = "# 4: p r* q s*\n#D: r p* s q*\n#4 and #5: left out\n"
+    expect run_command("--pd", input: comments + trefoil_lines) == printed(trefoil_code)
+  })
+}
+
 test "says why it can't read a list" with scenarios {
   with_tool(() => {
     expect run_command("", input: "a b* c")
@@ -27,6 +64,26 @@ test "says why it can't read a list" with scenarios {
     write_file("binary", [u8(0xff)])
     expect run_command("binary") == refusal(1, "the list isn't UTF-8 text")
     expect run_command("missing") == refusal(2, "\"missing\": no such file or folder")
+  })
+}
+
+test "gives the number of a character that can't be seen" with scenarios {
+  with_tool(() => {
+    expect run_command("--bare", input: "braid: 1\u{a0}1\u{200b} 1\n") == refusal(
+      1,
+      "line 1: a braid has whole numbers from -99 to 99, never 0, but not '1\u{200b}'. "
+        + "This line has the character U+200B",
+    )
+  })
+}
+
+test "refuses a mixture of notations" with scenarios {
+  with_tool(() => {
+    expect run_command("", input: "title: Both\nbraid: 1 -2 1 -2\npd: X[1,3,2,4], X[3,1,4,2]\n")
+      == refusal(
+        1,
+        "line 3: a list has crossing lines, one PD code or one braid, and can't mix them",
+      )
   })
 }
 
@@ -42,23 +99,20 @@ test "refuses a list that's empty, or can't lie flat" with scenarios {
   })
 }
 
-test "saves with --out, but not over the list, and not if the list is refused" with scenarios {
+test "refuses a code whose underpasses disagree, or that can't lie flat" with scenarios {
   with_tool(() => {
-    svg = run_command("hopf").stdout
-    expect run_command("hopf -o hopf.svg") == CommandResult {}
-    expect run_command("--out hopf.svg", input: "a b* a b").exit_code == 1
-    expect read_file("hopf.svg") == svg
-    expect run_command("hopf -o ./hopf") == refusal(2, "--out names the list itself")
-    expect read_file("hopf") == hopf
+    options = each("", "--pd", "--pd --show given")
+    expect run_command(options, input: "pd: [[2,4,1,5],[3,1,4,6],[5,3,6,2]]\n")
+      == refusal(1, "line 1: the underpasses at #1 and #2 disagree about their ring's direction")
+    expect run_command(options, input: `pd: {{1,3,2,4},{2,4,3,1}}`) == refusal(
+      1,
+      "this list can't lie flat as given: the strands connected to crossing #1 make 2 regions, "
+        + "where a flat picture has 4. Check that each crossing's ends are in counterclockwise order",
+    )
   })
 }
 
-test "doesn't save over a list that came in on standard input" with scenarios {
-  with_tool(() => {
-    expect run_command("-o hopf", input: hopf).exit_code == 2
-    expect read_file("hopf") == hopf
-  })
-}
+// Choosing what to make
 
 test "--show chooses the pictures, and --labels names the crossings" with scenarios {
   with_tool(() => {
@@ -71,7 +125,11 @@ test "--show chooses the pictures, and --labels names the crossings" with scenar
   })
 }
 
-fn printed(list: Str) -> CommandResult { CommandResult { stdout: list } }
+test "--help tells of --bare" with scenarios {
+  with_tool(() => { expect run_command("--help").stdout.contains("--bare") })
+}
+
+// Printing a PD code
 
 test "--pd prints the simplified diagram, or the given one" with scenarios {
   with_tool(() => {
@@ -82,29 +140,6 @@ test "--pd prints the simplified diagram, or the given one" with scenarios {
       == printed(title + "pd: PD[X[1,5,2,4], X[3,1,4,6], X[5,3,6,2], Loop[7]]\n")
     expect run_command("--pd --show given", input: input)
       == printed(title + "pd: PD[X[1,2,2,3], X[3,7,4,6], X[5,1,6,8], X[7,5,8,4], Loop[9]]\n")
-  })
-}
-
-test "--pd saves with --out, but not over the list, and not if it isn't flat" with scenarios {
-  with_tool(() => {
-    expect run_command("hopf --pd -o code") == CommandResult {}
-    expect run_command("--pd -o code", input: "a b* a b").stderr.contains("can't lie flat")
-    expect read_file("code") == run_command("hopf --pd").stdout
-    expect run_command("hopf --pd -o hopf") == refusal(2, "--out names the list itself")
-    expect read_file("hopf") == hopf
-  })
-}
-
-test "refuses a code whose underpasses disagree, or that can't lie flat" with scenarios {
-  with_tool(() => {
-    options = each("", "--pd", "--pd --show given")
-    expect run_command(options, input: "pd: [[2,4,1,5],[3,1,4,6],[5,3,6,2]]\n")
-      == refusal(1, "line 1: the underpasses at #1 and #2 disagree about their ring's direction")
-    expect run_command(options, input: `pd: {{1,3,2,4},{2,4,3,1}}`) == refusal(
-      1,
-      "this list can't lie flat as given: the strands connected to crossing #1 make 2 regions, "
-        + "where a flat picture has 4. Check that each crossing's ends are in counterclockwise order",
-    )
   })
 }
 
@@ -124,24 +159,7 @@ test "--pd numbers a code afresh, and keeps its rings' order and directions" wit
   })
 }
 
-test "a braid can be simplified, saved as a code and read again" with scenarios {
-  with_tool(() => {
-    write_file("word.knot", "braid: \{1, -1, 3, 3, -4}\n")
-    expect run_command("word.knot --pd -o saved.knot") == CommandResult {}
-    expect run_command("saved.knot --pd --show given")
-      == printed("pd: PD[X[5,4,6,3], X[4,5,3,6], Loop[1], Loop[2]]\n")
-  })
-}
-
-test "refuses a mixture of notations" with scenarios {
-  with_tool(() => {
-    expect run_command("", input: "title: Both\nbraid: 1 -2 1 -2\npd: X[1,3,2,4], X[3,1,4,2]\n")
-      == refusal(
-        1,
-        "line 3: a list has crossing lines, one PD code or one braid, and can't mix them",
-      )
-  })
-}
+// Printing a bare code
 
 test "--bare prints just the crossings of the simplified diagram, or the given one" with scenarios {
   with_tool(() => {
@@ -166,19 +184,6 @@ test "--bare prints a braid or a code, and --labels changes nothing" with scenar
   })
 }
 
-test "--bare saves just its line, but not over the list, and not if it's refused" with scenarios {
-  with_tool(() => {
-    input = "title: Two linked rings\nbraid: 1 1\n"
-    expect run_command("--pd", input: input)
-      == printed("title: Two linked rings\npd: PD[X[3,2,4,1], X[2,3,1,4]]\n")
-    expect run_command("--bare -o code.txt", input: input) == CommandResult {}
-    expect run_command("--bare -o code.txt", input: input + "ring: z\n").exit_code == 1
-    expect read_file("code.txt") == "[[3,2,4,1],[2,3,1,4]]\n"
-    expect run_command("hopf --bare -o hopf") == refusal(2, "--out names the list itself")
-    expect read_file("hopf") == hopf
-  })
-}
-
 test "--bare refuses what --pd refuses, in the same way" with scenarios {
   with_tool(() => {
     (input, reason) = each(
@@ -192,10 +197,6 @@ test "--bare refuses what --pd refuses, in the same way" with scenarios {
     expect refused.exit_code == 1 and refused.stdout == "" and refused.stderr.contains(reason)
     expect refused == run_command("--pd", input: input)
   })
-}
-
-fn plain_ring_refusal(ring: Int) -> CommandResult {
-  refusal(1, "--bare can't write ring {ring}, which would have no crossings. --pd alone can")
 }
 
 test "--bare refuses a ring that was given with no crossings" with scenarios {
@@ -219,23 +220,55 @@ test "--bare refuses a ring that simplifying frees, but prints it as given" with
   })
 }
 
-test "--help tells of --bare" with scenarios {
-  with_tool(() => { expect run_command("--help").stdout.contains("--bare") })
+// Saving. test/keeps_list.sh tries links and pipes, on the built program.
+
+test "saves with --out, but not over the list, and not if the list is refused" with scenarios {
+  with_tool(() => {
+    svg = run_command("hopf").stdout
+    expect run_command("hopf -o hopf.svg") == CommandResult {}
+    expect run_command("--out hopf.svg", input: "a b* a b").exit_code == 1
+    expect read_file("hopf.svg") == svg
+    expect run_command("hopf -o ./hopf") == refusal(2, "--out names the list itself")
+    expect read_file("hopf") == hopf
+  })
 }
 
-const trefoil_lines = "A: a e* b d*\nB: c a* d f*\nC: e c* f b*\n"
-const trefoil_code = "pd: PD[X[1,5,2,4], X[3,1,4,6], X[5,3,6,2]]\n"
-
-test "refuses a line that begins like #4:, and skips other comments" with scenarios {
+test "--pd saves with --out, but not over the list, and not if it isn't flat" with scenarios {
   with_tool(() => {
-    expect run_command("--pd", input: trefoil_lines + "#4: p r* q s*\n#5: r p* s q*\n") == refusal(
-      1,
-      "line 4: this could be a crossing or a comment. Drop the # for a crossing, or put a space "
-        + "after it for a comment",
-    )
+    expect run_command("hopf --pd -o code") == CommandResult {}
+    expect run_command("--pd -o code", input: "a b* a b").stderr.contains("can't lie flat")
+    expect read_file("code") == run_command("hopf --pd").stdout
+    expect run_command("hopf --pd -o hopf") == refusal(2, "--out names the list itself")
+    expect read_file("hopf") == hopf
+  })
+}
 
-    comments = "# 4: p r* q s*\n#D: r p* s q*\n#4 and #5: left out\n"
-    expect run_command("--pd", input: comments + trefoil_lines) == printed(trefoil_code)
+test "--bare saves just its line, but not over the list, and not if it's refused" with scenarios {
+  with_tool(() => {
+    input = "title: Two linked rings\nbraid: 1 1\n"
+    expect run_command("--pd", input: input)
+      == printed("title: Two linked rings\npd: PD[X[3,2,4,1], X[2,3,1,4]]\n")
+    expect run_command("--bare -o code.txt", input: input) == CommandResult {}
+    expect run_command("--bare -o code.txt", input: input + "ring: z\n").exit_code == 1
+    expect read_file("code.txt") == "[[3,2,4,1],[2,3,1,4]]\n"
+    expect run_command("hopf --bare -o hopf") == refusal(2, "--out names the list itself")
+    expect read_file("hopf") == hopf
+  })
+}
+
+test "a braid can be simplified, saved as a code and read again" with scenarios {
+  with_tool(() => {
+    write_file("word.knot", "braid: \{1, -1, 3, 3, -4}\n")
+    expect run_command("word.knot --pd -o saved.knot") == CommandResult {}
+    expect run_command("saved.knot --pd --show given")
+      == printed("pd: PD[X[5,4,6,3], X[4,5,3,6], Loop[1], Loop[2]]\n")
+  })
+}
+
+test "doesn't save over a list that came in on standard input" with scenarios {
+  with_tool(() => {
+    expect run_command("-o hopf", input: hopf).exit_code == 2
+    expect read_file("hopf") == hopf
   })
 }
 
@@ -252,29 +285,5 @@ test "saves over another file that has the list's text, if the list is a named f
     expect run_command("-o b.knot", input: code)
       == refusal(2, "--out names a file with the same text as the list")
     expect read_file("a.knot") == code and read_file("b.knot") == code
-  })
-}
-
-test "reads a list with no-break spaces, and leaves those in its title" with scenarios {
-  with_tool(() => {
-    title = "title: Knot\u{a0}3_1\n"
-    code = "pd:\u{a0}PD[X[1,\u{a0}5,\u{2009}2,\u{202f}4],\u{a0}X[3,1,4,6],\n"
-      + "\u{a0}\u{a0}X[5,3,6,2]]\u{a0}\n"
-    expect run_command("--pd", input: title + code) == printed(title + trefoil_code)
-
-    lines = "\u{a0}# A trefoil and a ring\n\u{a0}\nA:\u{a0}a\u{a0}e* b d*\u{a0}\n"
-      + "B: c a*\u{3000}d f*\nC: e c* f b*\nring:\u{a0}z\n"
-    expect run_command("--pd", input: lines)
-      == printed("pd: PD[X[1,5,2,4], X[3,1,4,6], X[5,3,6,2], Loop[7]]\n")
-  })
-}
-
-test "gives the number of a character that can't be seen" with scenarios {
-  with_tool(() => {
-    expect run_command("--bare", input: "braid: 1\u{a0}1\u{200b} 1\n") == refusal(
-      1,
-      "line 1: a braid has whole numbers from -99 to 99, never 0, but not '1\u{200b}'. "
-        + "This line has the character U+200B",
-    )
   })
 }
