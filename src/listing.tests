@@ -41,6 +41,12 @@ test "a comment can't hide the line after a lone CR" {
   expect parse("ring: a\n# And another\rring: b\n") fails BadLine { line: 2, mistake: :unprintable }
 }
 
+test "a CR or a form feed at either end of a line is ignored" {
+  stray = each("\r", "\u{c}")
+  expect parse("{stray}# A note{stray}\r\n{stray}title: T{stray}\r\n{stray}ring: a{stray}")
+    == parse("# A note\ntitle: T\nring: a")
+}
+
 test "whatever ends a line in an editor, the list is read in full or refused" {
   lines = [
     "# One", "ring: a", "title: Two", "b b* c c", "  # Three", "ring: d", "# Four", "ring: e",
@@ -214,4 +220,14 @@ test "a character is named only if it's at fault" {
     "title: a\ntitle: \u{200d}",
   )
   expect named_characters(list).is_empty()
+}
+
+test "a typeset minus is at fault in a refused braid only where no number could begin" {
+  expect named_characters(each("braid:−100", "braid: 0,−1", "braid: 1 (−2", "braid: 1:−2"))
+    .is_empty()
+  expect named_characters(each("braid: −−1", "braid: 1]−2", "braid: 0 2−")) == ["U+2212"]
+}
+
+test "a title's spaces are kept even inside a code, where they're at fault" {
+  expect named_characters("pd: [\ntitle:\u{a0}a") == ["U+00A0"]
 }

@@ -44,6 +44,23 @@ test "reads a list with no-break spaces, and leaves those in its title" with sce
   })
 }
 
+test "reads a byte-order mark, stray CRs at a line's ends, and a braid's signs" with scenarios {
+  with_tool(() => {
+    input = "\u{feff}title: Signs\r\n\rbraid: (+1, −02, 001 -2)\r\r\nring: 1\r\n"
+    expect run_command("--pd --show given", input: input)
+      == printed("title: Signs\npd: PD[X[1,7,2,6], X[7,4,8,5], X[5,3,6,2], X[3,8,4,1], Loop[9]]\n")
+  })
+}
+
+test "reads a code with a comment inside it, and a ring that never goes under" with scenarios {
+  with_tool(() => {
+    input = "pd: [X[1,7,2,8], X[2,7,3,5],\n\n# Strand 5 never goes under.\n"
+      + "X[3,6,4,005], X[4,6,1,8], Loop(0)]\n"
+    expect run_command("--pd --show given", input: input)
+      == printed("pd: PD[X[2,6,3,7], X[3,6,4,9], X[4,8,5,9], X[5,8,2,7], Loop[1]]\n")
+  })
+}
+
 test "refuses a line that begins like #4:, and skips other comments" with scenarios {
   with_tool(() => {
     expect run_command("--pd", input: trefoil_lines + "#4: p r* q s*\n#5: r p* s q*\n") == refusal(
@@ -67,12 +84,37 @@ test "says why it can't read a list" with scenarios {
   })
 }
 
+test "refuses a comment with a lone CR in it" with scenarios {
+  with_tool(() => {
+    expect run_command("--pd", input: "ring: a\n# And another\rring: b\n")
+      == refusal(1, "line 2: this has a character that can't be printed")
+  })
+}
+
+test "refuses a code at the line of its mistake, or at its first if it never ends" with scenarios {
+  with_tool(() => {
+    expect run_command("--pd", input: "title: Hopf\npd: PD[X[1,3,2,4],\nX[3,1,4,2–]]\n") == refusal(
+      1,
+      "line 3: '–' can't be part of a PD code (it begins on line 2). "
+        + "This line has the character U+2013",
+    )
+
+    expect run_command("--pd", input: "ring: 7\n\npd: PD[X[1,3,2,4],\nX[3,1,4,2]\n")
+      == refusal(1, "line 3: the PD code has a bracket that's never closed")
+  })
+}
+
 test "gives the number of a character that can't be seen" with scenarios {
   with_tool(() => {
     expect run_command("--bare", input: "braid: 1\u{a0}1\u{200b} 1\n") == refusal(
       1,
       "line 1: a braid has whole numbers from -99 to 99, never 0, but not '1\u{200b}'. "
         + "This line has the character U+200B",
+    )
+
+    expect run_command("", input: "title: Trefoil\nbraid\u{200b}: 1 1 1\n") == refusal(
+      1,
+      "line 2: a crossing has 4 strand ends, but this has 3. This line has the character U+200B",
     )
   })
 }
@@ -181,6 +223,13 @@ test "--bare prints a braid or a code, and --labels changes nothing" with scenar
     write_file("link.knot", whitehead)
     expect run_command("link.knot --bare --labels")
       == printed("[[5,1,6,2],[9,6,10,7],[4,10,1,5],[2,9,3,8],[7,4,8,3]]\n")
+  })
+}
+
+test "--bare prints a braid's knot without its kink" with scenarios {
+  with_tool(() => {
+    expect run_command("--bare", input: "braid: 2 1 1 1\n")
+      == printed("[[1,5,2,4],[5,3,6,2],[3,1,4,6]]\n")
   })
 }
 
