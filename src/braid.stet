@@ -1,6 +1,6 @@
 // Reads a braid, and joins its top to its bottom.
-import ./listing { Part }
-import ./pd_reader { closing_bracket }
+import ./brackets
+import ./pd { Part }
 
 const highest_letter = 99
 
@@ -19,13 +19,12 @@ pub fn Flaw.message(self) -> Text {
   }
 }
 
-const brackets = ascii_set("()[]\{}")
 const separators = ascii_set(", \t")
 const before_numbers = ascii_set(":([\{, \t")
 
 pub fn parse(text: Str) -> List<Letter> {
   inside = without_brackets(text.trim())
-  if inside.find_in(brackets) is not none { fail Flaw.bad_brackets }
+  if inside.find_in(brackets.all) is not none { fail Flaw.bad_brackets }
   words = inside.split_in(separators).filter(word => not word.is_empty())
   if words.is_empty() { fail Flaw.empty }
   if inside.starts_with(",") or inside.ends_with(",") { fail Flaw.stray_comma }
@@ -33,7 +32,7 @@ pub fn parse(text: Str) -> List<Letter> {
 }
 
 fn without_brackets(text: Str) -> Str {
-  is_enclosed = text.bytes is [first, .., last] and closing_bracket(first) == last
+  is_enclosed = text.bytes is [first, .., last] and brackets.closing_for(first) == last
   if is_enclosed { text[1..text.size - 1].trim() } else { text }
 }
 

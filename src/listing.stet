@@ -1,6 +1,7 @@
 // Reads the lines of a crossing list, without asking how they connect.
 import unicode
 import ./braid
+import ./pd { Part }
 import ./pd_reader
 
 // `ends` names the strands counterclockwise. The top rope has the ends `top` and `top + 2`.
@@ -10,12 +11,6 @@ pub data Entry { line: Int, name: Text, ends: List<Text>, top: Int }
 pub data PlainRing { line: Int, strand: Text }
 
 pub type Notation = crossing_lines | code | braid
-
-// A crossing's strands go counterclockwise from the one that runs in underneath.
-pub type Shape = crossing([Int; 4]) | ring(Int)
-
-// A crossing or a plain ring whose strands have numbers for names.
-pub data Part { line: Int, shape: Shape }
 
 pub data Listing {
   notation: Notation = :crossing_lines,

@@ -6,6 +6,7 @@ import system
 import ./diagram { Diagram }
 import ./listing
 import ./numbering
+import ./pd
 import ./pd_writer
 import ./picture
 import ./shadow
@@ -129,7 +130,7 @@ fn main() -> u8 {
       EmptyList(_) => report(1, "the list has no crossings or rings")
       shadow.NotFlat(refusal) => report(1, refusal.message())
       pd_writer.TooManyStrands(_) =>
-        report(1, "a PD code has room for only {pd_writer.highest_strand} strands and loops")
+        report(1, "a PD code has room for only {pd.highest_strand} strands and loops")
       pd_writer.PlainRing(refusal) => report(1, refusal.message())
       io.Error(e) => report(2, "{e}")
       WouldOverwriteList(_) => report(2, "--out names the list itself")

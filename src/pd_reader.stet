@@ -1,7 +1,8 @@
 // Reads the crossings and loops of a PD code, which may take several lines.
 import scan
-import ./listing { BadLine, Mistake, Part }
-import ./pd_writer { highest_strand }
+import ./brackets
+import ./listing { BadLine, Mistake }
+import ./pd { Part, highest_strand }
 
 pub type Flaw =
   | empty
@@ -34,15 +35,6 @@ pub fn Reader.new(first_line: Int) -> Reader { Reader { first_line } }
 // While a bracket is open, the code continues on the next line.
 pub fn Reader.is_open(self) -> Bool { not @awaited.is_empty() }
 
-pub fn closing_bracket(opening: u8) -> u8? {
-  match opening {
-    '(' => ')'
-    '[' => ']'
-    '{' => '}'
-    else => none
-  }
-}
-
 const digit_set = ascii_set("0123456789")
 const separators = ascii_set("()[]\{}, \t")
 
@@ -55,7 +47,7 @@ pub fn Reader.add_line(edit self, line: Int, text: Str) {
 }
 
 fn Reader.next_token(edit self, edit scanner: scan.Scanner, first: u8) -> Token {
-  if closing_bracket(first) is some(closing) {
+  if brackets.closing_for(first) is some(closing) {
     _ = scanner.next()
     @awaited.push(closing)
     return :open

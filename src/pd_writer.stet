@@ -1,9 +1,7 @@
 // Writes a diagram's PD code, either as a list or bare.
 import ./diagram { Crossing, Diagram }
+import ./pd { highest_strand }
 import ./shadow { Strand, leads_to }
-
-// The highest number that a strand may have in a code.
-pub const highest_strand = 999_999
 
 // The code would need numbers that can't be read back.
 pub data TooManyStrands {}
