@@ -1,34 +1,21 @@
 // Reads a braid, and joins its top to its bottom.
 import ./brackets
-import ./pd { Part }
-
-const highest_letter = 99
+import ./mistakes { BadLine, Mistake }
+import ./pd { Part, highest_letter }
 
 // n crosses the ropes in places n and n + 1 with the one from the left on top, and -n with the
 // other.
 pub type Letter = Int where it != 0 and -highest_letter <= it <= highest_letter
 
-pub type Flaw = empty | bad_letter(Text) | stray_comma | bad_brackets
-
-pub fn Flaw.message(self) -> Text {
-  match self {
-    :empty => "the braid has no numbers"
-    :bad_letter(word) => "a braid has whole numbers from -{highest_letter} to {highest_letter}, never 0, but not '{word}'"
-    :stray_comma => "a braid's commas go between its numbers"
-    :bad_brackets => "a braid is on one line, and may be in one pair of matching brackets"
-  }
-}
-
 const separators = ascii_set(", \t")
-const before_numbers = ascii_set(":([\{, \t")
 
-pub fn parse(text: Str) -> List<Letter> {
+pub fn parse(line: Int, text: Str) -> List<Letter> {
   inside = without_brackets(text.trim())
-  if inside.find_in(brackets.all) is not none { fail Flaw.bad_brackets }
+  if inside.find_in(brackets.all) is not none { fail refusal(line, text, :bad_braid_brackets) }
   words = inside.split_in(separators).filter(word => not word.is_empty())
-  if words.is_empty() { fail Flaw.empty }
-  if inside.starts_with(",") or inside.ends_with(",") { fail Flaw.stray_comma }
-  words.map(word => parse_letter(word) else fail Flaw.bad_letter(word))
+  if words.is_empty() { fail refusal(line, text, :empty_braid) }
+  if inside.starts_with(",") or inside.ends_with(",") { fail refusal(line, text, :stray_comma) }
+  words.map(word => parse_letter(word) else fail refusal(line, text, :bad_letter(word)))
 }
 
 fn without_brackets(text: Str) -> Str {
@@ -39,9 +26,17 @@ fn without_brackets(text: Str) -> Str {
 // A braid that's copied from a typeset page has a true minus sign.
 fn parse_letter(word: Str) -> Letter? { Letter.of(try word.replace("−", "-").to_int()) }
 
-// The words of a line, less the typeset minus that each may begin with.
-pub fn without_signs(line: Str) -> Text {
-  line.split_in(before_numbers).map(word => word.trim_prefix("−")).join(" ")
+// Whatever the mistake, it may come from a character outside ASCII, such as a wide bracket. A
+// typeset minus is at fault only where no number could begin.
+fn refusal(line: Int, text: Str, mistake: Mistake) -> BadLine {
+  var may_begin_number = true
+  for c in text.chars {
+    is_sign = may_begin_number and c == '−'
+    if mistakes.is_outside_ascii(c) and not is_sign { return BadLine { line, mistake, culprit: c } }
+    may_begin_number = c is ' ' | '\t' | ',' | ':' | '(' | '[' | '{'
+  }
+
+  BadLine { line, mistake }
 }
 
 // The closed braid, as the parts of a PD code.

@@ -1,6 +1,5 @@
 import ./diagram { Lowest }
-import ./listing { BadLine }
-import ./samples { diagram_of }
+import ./samples { diagram_of, refusal_of }
 
 test "reads numbers with spaces or commas between, and one pair of brackets" {
   text = each(
@@ -10,24 +9,23 @@ test "reads numbers with spaces or commas between, and one pair of brackets" {
     "( 1 -2 99 -99 )",
     `{1,-02,99,-99}`,
   )
-  expect parse(text) == [1, -2, 99, -99]
+  expect parse(1, text) == [1, -2, 99, -99]
 }
 
-test "a number may have a plus sign, or a typeset minus" { expect parse("+1 −2") == [1, -2] }
+test "a number may have a plus sign, or a typeset minus" { expect parse(1, "+1 −2") == [1, -2] }
 
 test "a braid has only whole numbers from -99 to 99, and no 0" {
   word = each("0", "-0", "100", "-100", "99999999999999999999", "1.5", "a", "2*", "-", "--1", "1-2")
-  expect parse("1 {word} 2") fails Flaw.bad_letter(word)
+  expect refusal_of("braid: 1 {word} 2") == BadLine { line: 1, mistake: :bad_letter(word) }
 }
 
 test "names what else is wrong with a braid" {
-  expect parse(each("", " ", "[]", "( , )")) fails Flaw.empty
-  expect parse(each(",1", "[1, ]")) fails Flaw.stray_comma
-  expect parse(each("[", "[1 2", "1 2]", "[1 2)", "[[1 2]]", "[1] [2]")) fails Flaw.bad_brackets
-  expect listing.parse("\nbraid: [1,\n2]") fails BadLine {
-    line: 2,
-    mistake: :bad_braid(:bad_brackets),
-  }
+  expect refusal_of("braid:" + each("", " ", "[]", "( , )"))
+    == BadLine { line: 1, mistake: :empty_braid }
+  expect refusal_of("braid:" + each(",1", "[1, ]")) == BadLine { line: 1, mistake: :stray_comma }
+  expect refusal_of("braid:" + each("[", "[1 2", "1 2]", "[1 2)", "[[1 2]]", "[1] [2]"))
+    == BadLine { line: 1, mistake: :bad_braid_brackets }
+  expect refusal_of("\nbraid: [1,\n2]") == BadLine { line: 2, mistake: :bad_braid_brackets }
 }
 
 test "a positive number is right-handed, with the rope from the left on top" {

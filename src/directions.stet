@@ -1,5 +1,6 @@
 // Decides which way each ring runs, by the end at which following it starts.
-import ./listing { BadLine, Listing }
+import ./listing { Listing }
+import ./mistakes { BadLine }
 import ./pairing { are_partners, end_count }
 import ./routes { Routes, across, is_closed, is_entered, is_index, is_used, opposite }
 

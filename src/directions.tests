@@ -1,4 +1,4 @@
-import ./samples { diagram_of }
+import ./samples { diagram_of, refusal_of }
 
 fn linking_number(code: Str) -> Int { diagram_of("pd: {code}").linking_number(0, 1) }
 fn signs(code: Str) -> List<Int> { diagram_of("pd: {code}").crossings.map(c => c.hand.sign) }
@@ -22,15 +22,13 @@ test "a ring that never goes under runs along its lowest strand into its first c
 }
 
 test "underpasses that disagree are refused" {
-  expect diagram_of("pd: [[2,4,1,5],\n[3,1,4,6],[5,3,6,2]]") fails BadLine {
-    line: 2,
-    mistake: :two_directions("#1", "#2"),
-  }
+  expect refusal_of("pd: [[2,4,1,5],\n[3,1,4,6],[5,3,6,2]]")
+    == BadLine { line: 2, mistake: :two_directions("#1", "#2") }
 }
 
 test "a code's strands need two ends, and a loop needs a number of its own" {
-  expect diagram_of("pd: X[1,1,2,3]") fails BadLine { line: 1, mistake: :loose_end("2") }
-  expect diagram_of(
+  expect refusal_of("pd: X[1,1,2,3]") == BadLine { line: 1, mistake: :loose_end("2") }
+  expect refusal_of(
     each("pd: [X[1,1,2,2],\nLoop[02]]", "pd: [Loop[2],\nLoop[2]]", "pd: Loop[2]\nring: 2")
-  ) fails BadLine { line: 2, mistake: :ring_name_taken("2") }
+  ) == BadLine { line: 2, mistake: :ring_name_taken("2") }
 }

@@ -1,6 +1,8 @@
 // Reads the lines of a crossing list, without asking how they connect.
 import unicode
 import ./braid
+import ./lines { Line }
+import ./mistakes { BadLine }
 import ./pd { Part }
 import ./pd_reader
 
@@ -20,56 +22,6 @@ pub data Listing {
   numbers: Map<Text, Int> = Map(),  // of the strands in a code or a braid
 }
 
-pub type Mistake =
-  | unprintable
-  | crossing_or_comment
-  | bad_name(Text)
-  | second_title
-  | ring_needs_one_name
-  | not_four_ends(Int)
-  | no_top
-  | two_tops
-  | repeated_crossing(Text)
-  | loose_end(Text)
-  | overused_strand(Text)
-  | ring_name_taken(Text)
-  | two_directions(Text, Text)
-  | mixture
-  | bad_code(pd_reader.Flaw, Int)  // and the line on which the code begins
-  | bad_braid(braid.Flaw)
-  | with_culprit(Mistake, Char)  // a character outside ASCII that the mistake may come from
-
-pub data BadLine { line: Int, mistake: Mistake }
-
-pub fn BadLine.message(self) -> Text { "line {@line}: {@mistake.reason(@line)}" }
-
-fn Mistake.reason(self, line: Int) -> Text {
-  match self {
-    :unprintable => "this has a character that can't be printed"
-    :crossing_or_comment =>
-      "this could be a crossing or a comment. Drop the # for a crossing, or put a space after it "
-        + "for a comment"
-    :bad_name(name) => "'{name}' isn't a name, which is one word with no * or : in it"
-    :second_title => "the list already has a title"
-    :ring_needs_one_name => "a plain ring has one name, as in 'ring: a'"
-    :not_four_ends(count) => "a crossing has 4 strand ends, but this has {count}"
-    :no_top => "put a * after an end of the strand on top, as in 'a b* c d*'"
-    :two_tops => "only one strand can be on top, so starred ends must be opposite each other"
-    :repeated_crossing(name) => "there's already a crossing named '{name}'"
-    :loose_end(strand) => "strand '{strand}' has only one end in the list, and needs two"
-    :overused_strand(strand) => "strand '{strand}' already has both of its ends"
-    :ring_name_taken(strand) => "a plain ring needs a name of its own, but '{strand}' is in use"
-    :two_directions(one, other) =>
-      "the underpasses at {one} and {other} disagree about their ring's direction"
-    :mixture => "a list has crossing lines, one PD code or one braid, and can't mix them"
-    :bad_code(flaw, first_line) if first_line == line => flaw.message()
-    :bad_code(flaw, first_line) => "{flaw.message()} (it begins on line {first_line})"
-    :bad_braid(flaw) => flaw.message()
-    :with_culprit(mistake, culprit) =>
-      "{mistake.reason(line)}. This line has the character U+{Int(culprit).hex(4).upper_ascii()}"
-  }
-}
-
 pub fn parse(text: Str) -> Listing {
   var listing = Listing {}, names = Set<Text>(), code: pd_reader.Reader? = none
   for index, line in text.trim_prefix("\u{feff}").lines() {
@@ -80,10 +32,7 @@ pub fn parse(text: Str) -> Listing {
     }
 
     if content.is_empty() or is_comment(content) { continue }
-    listing.add_line(index + 1, content, edit names, edit code) catch Mistake(mistake) {
-      fail BadLine { line: index + 1, mistake: mistake.with_any_culprit(content) }
-    }
-
+    listing.add_line(Line { number: index + 1, text: content }, edit names, edit code)
     if code is some(closed) and not closed.is_open() {
       listing.add_parts(closed.finish())
       code = none
@@ -92,22 +41,6 @@ pub fn parse(text: Str) -> Listing {
 
   if code is some(unclosed) { fail unclosed.never_closed() }
   listing
-}
-
-fn Mistake.with_any_culprit(self, content: Str) -> Mistake {
-  suspects = match self {
-    :unprintable => copy content.char_list().filter(c => is_unprintable(c)).first_items(1)
-    :bad_code(:stray(word), _) => word.char_list()
-    :bad_braid(_) => braid.without_signs(content).char_list()
-
-    // A code or a braid is taken for a crossing's line if something invisible spoils its keyword.
-    :mixture | :bad_name(_) | :not_four_ends(_) | :no_top =>
-      content.char_list().filter(c => unicode.is_default_ignorable(c))
-    else => []
-  }
-
-  culprit = suspects.first_where(c => Int(c) > 0x7f) else return self
-  :with_culprit(self, culprit)
 }
 
 // Turns each of Unicode's spaces into a plain one, except in the words of a title.
@@ -139,47 +72,46 @@ fn is_comment(content: Str) -> Bool {
 // `code` is the PD code that's being read, if one has begun and hasn't ended.
 fn Listing.add_line(
   edit self,
-  line: Int,
-  content: Str,
+  line: Line,
   edit crossing_names: Set<Text>,
   edit code: pd_reader.Reader?,
 ) {
-  if content.chars.any(c => is_unprintable(c)) { fail Mistake.unprintable }
-  if edit code is some(reader) { return reader.add_line(line, content) }
-  (head, some(rest)) = content.cut(':') else {
-    @use_notation(:crossing_lines)
-    @entries.push(parse_entry(line, @next_crossing_name(), content))
+  line.refuse_if_unprintable()
+  if edit code is some(reader) { return reader.add_line(line.number, line.text) }
+  (head, some(rest)) = line.text.cut(':') else {
+    @use_notation(line, :crossing_lines)
+    @entries.push(parse_entry(line, @next_crossing_name(), line.text))
     return
   }
 
-  name = parse_name(head.trim())
+  name = parse_name(line, head.trim())
   if name == "title" {
-    if @title is not none { fail Mistake.second_title }
+    if @title is not none { fail line.refusal(:second_title) }
     @title = rest.trim()
   } else if name == "ring" {
-    [strand] = rest.words().list() else fail Mistake.ring_needs_one_name
-    @plain_rings.push(PlainRing { line, strand: parse_name(strand) })
+    [strand] = rest.words().list() else fail line.refusal(:ring_needs_one_name)
+    @plain_rings.push(PlainRing { line: line.number, strand: parse_name(line, strand) })
   } else if name == "pd" {
-    @use_notation(:code)
-    var reader = pd_reader.Reader(line)
-    reader.add_line(line, rest)
+    @use_notation(line, :code)
+    var reader = pd_reader.Reader(line.number)
+    reader.add_line(line.number, rest)
     code = reader
   } else if name == "braid" {
-    @use_notation(:braid)
-    word = braid.parse(rest) catch flaw { fail Mistake.bad_braid(flaw) }
-    @add_parts(braid.closure(word, line))
+    @use_notation(line, :braid)
+    @add_parts(braid.closure(braid.parse(line.number, rest), line.number))
   } else {
-    @use_notation(:crossing_lines)
-    if crossing_names.has(name) { fail Mistake.repeated_crossing(name) }
+    @use_notation(line, :crossing_lines)
+    if crossing_names.has(name) { fail line.refusal(:repeated_crossing(name)) }
     crossing_names.add(name)
     @entries.push(parse_entry(line, name, rest))
   }
 }
 
 // Only a crossing's line may follow others of its kind.
-fn Listing.use_notation(edit self, notation: Notation) {
-  if @notation is not :crossing_lines { fail Mistake.mixture }
-  if notation is not :crossing_lines and not @entries.is_empty() { fail Mistake.mixture }
+fn Listing.use_notation(edit self, line: Line, notation: Notation) {
+  is_mixture = @notation is not :crossing_lines
+    or (notation is not :crossing_lines and not @entries.is_empty())
+  if is_mixture { fail line.refusal_naming_invisible(:mixture) }
   @notation = notation
 }
 
@@ -209,23 +141,26 @@ fn Listing.numbered_strand(edit self, number: Int) -> Text {
   name
 }
 
-fn parse_entry(line: Int, name: Str, text: Str) -> Entry {
+fn parse_entry(line: Line, name: Str, text: Str) -> Entry {
   claim if succeeds {
     result.name == name and has_ends_of(result, text.word_list())
   }
 
   words = text.words().list()
-  if words.size != 4 { fail Mistake.not_four_ends(words.size) }
-  ends = words.map(word => parse_name(word.trim_suffix("*")))
+  if words.size != 4 {
+    fail line.refusal_naming_invisible(:not_four_ends(words.size))
+  }
+
+  ends = words.map(word => parse_name(line, word.trim_suffix("*")))
   starred = words.map(word => word.ends_with("*"))
   top = match (starred[0] or starred[2], starred[1] or starred[3]) {
     (true, false) => 0
     (false, true) => 1
-    (false, false) => fail Mistake.no_top
-    (true, true) => fail Mistake.two_tops
+    (false, false) => fail line.refusal_naming_invisible(:no_top)
+    (true, true) => fail line.refusal(:two_tops)
   }
 
-  Entry { line, name, ends, top }
+  Entry { line: line.number, name, ends, top }
 }
 
 // The ends are the words in order, less their stars, and just the top rope has any.
@@ -240,12 +175,10 @@ spec fn has_ends_of(entry: Entry, words: [List<u8>]) -> Bool {
 
 const not_in_names = ascii_set("*: \t")
 
-fn parse_name(word: Str) -> Text {
-  if word.is_empty() or word.find_in(not_in_names) is not none { fail Mistake.bad_name(word) }
-  word
-}
+fn parse_name(line: Line, word: Str) -> Text {
+  if word.is_empty() or word.find_in(not_in_names) is not none {
+    fail line.refusal_naming_invisible(:bad_name(word))
+  }
 
-// Names and titles end up in XML, which can't hold control characters, U+FFFE or U+FFFF.
-fn is_unprintable(c: Char) -> Bool {
-  (c.is_unsafe_to_print() and c != '\t') or Int(c) is 0xfffe | 0xffff
+  word
 }

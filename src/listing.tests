@@ -1,3 +1,5 @@
+import ./samples { refusal_of }
+
 test "reads a title, crossings and plain rings, and skips comments" {
   expect parse("\u{feff}# A note\r\ntitle: 3_1 # 4_1: a sum\n\n A : a b* c d*\ne*\tf g h\nring: z")
     == Listing {
@@ -16,29 +18,26 @@ test "a star on either end puts that strand on top" {
 }
 
 test "names the line and the mistake" {
-  expect parse("\na b* c") fails BadLine { line: 2, mistake: :not_four_ends(3) }
-  expect parse("a b* c d e") fails BadLine { line: 1, mistake: :not_four_ends(5) }
-  expect parse("a b c d") fails BadLine { line: 1, mistake: :no_top }
-  expect parse("a* b* c d") fails BadLine { line: 1, mistake: :two_tops }
-  expect parse("a *b c d") fails BadLine { line: 1, mistake: :bad_name("*b") }
-  expect parse("a * c d") fails BadLine { line: 1, mistake: :bad_name("") }
-  expect parse("A B: a b* c d") fails BadLine { line: 1, mistake: :bad_name("A B") }
-  expect parse("ring: a b") fails BadLine { line: 1, mistake: :ring_needs_one_name }
-  expect parse("title: a\ntitle: b") fails BadLine { line: 2, mistake: :second_title }
-  expect parse("title: a\u{1}") fails BadLine { line: 1, mistake: :unprintable }
-  expect parse("ring: \u{ffff}") fails BadLine {
-    line: 1,
-    mistake: :with_culprit(:unprintable, '\u{ffff}'),
-  }
+  expect refusal_of("\na b* c") == BadLine { line: 2, mistake: :not_four_ends(3) }
+  expect refusal_of("a b* c d e") == BadLine { line: 1, mistake: :not_four_ends(5) }
+  expect refusal_of("a b c d") == BadLine { line: 1, mistake: :no_top }
+  expect refusal_of("a* b* c d") == BadLine { line: 1, mistake: :two_tops }
+  expect refusal_of("a *b c d") == BadLine { line: 1, mistake: :bad_name("*b") }
+  expect refusal_of("a * c d") == BadLine { line: 1, mistake: :bad_name("") }
+  expect refusal_of("A B: a b* c d") == BadLine { line: 1, mistake: :bad_name("A B") }
+  expect refusal_of("ring: a b") == BadLine { line: 1, mistake: :ring_needs_one_name }
+  expect refusal_of("title: a\ntitle: b") == BadLine { line: 2, mistake: :second_title }
+  expect refusal_of("title: a\u{1}") == BadLine { line: 1, mistake: :unprintable }
+  expect refusal_of("ring: \u{ffff}")
+    == BadLine { line: 1, mistake: :unprintable, culprit: '\u{ffff}' }
 
-  expect parse("A: a b* c d\nA: a b* c d") fails BadLine {
-    line: 2,
-    mistake: :repeated_crossing("A"),
-  }
+  expect refusal_of("A: a b* c d\nA: a b* c d")
+    == BadLine { line: 2, mistake: :repeated_crossing("A") }
 }
 
 test "a comment can't hide the line after a lone CR" {
-  expect parse("ring: a\n# And another\rring: b\n") fails BadLine { line: 2, mistake: :unprintable }
+  expect refusal_of("ring: a\n# And another\rring: b\n")
+    == BadLine { line: 2, mistake: :unprintable }
 }
 
 test "a CR or a form feed at either end of a line is ignored" {
@@ -54,13 +53,9 @@ test "whatever ends a line in an editor, the list is read in full or refused" {
   at = each(1..lines.size)
   ending = each("\n", "\r\n", "\r", "\u{b}", "\u{c}", "\u{85}", "\u{2028}", "\u{2029}")
   found = parse(lines[..at].join("\n") + ending + lines[at..].join("\n")) catch bad {
-    mistake: Mistake = if ending.is_ascii() {
-      :unprintable
-    } else {
-      :with_culprit(:unprintable, ending.char_list()[0])
-    }
-
-    expect bad == BadLine { line: at, mistake } and not ending.ends_with("\n")
+    culprit = if ending.is_ascii() { none } else { ending.chars.first() }
+    expect bad == BadLine { line: at, mistake: :unprintable, culprit }
+    expect not ending.ends_with("\n")
     return
   }
 
@@ -71,14 +66,12 @@ test "a list has crossing lines, one code or one braid" {
   lines = ["a b* c d", "A: e f* g h", "pd: X[1,3,2,4]", "pd: Loop[7]", "braid: 1 1"]
   (first, second) = (each(0..lines.size), each(0..lines.size))
   if first < 2 and second < 2 { return }
-  expect parse("{lines[first]}\nring: z\n{lines[second]}") fails BadLine {
-    line: 3,
-    mistake: :mixture,
-  }
+  expect refusal_of("{lines[first]}\nring: z\n{lines[second]}")
+    == BadLine { line: 3, mistake: :mixture }
 }
 
 test "a code ends with the line on which its brackets are closed" {
-  expect parse("pd: X[1,3,2,4],\nX[3,1,4,2]") fails BadLine { line: 2, mistake: :mixture }
+  expect refusal_of("pd: X[1,3,2,4],\nX[3,1,4,2]") == BadLine { line: 2, mistake: :mixture }
 }
 
 // One list in each notation, by lines.
@@ -98,8 +91,8 @@ test "a line that begins with #, digits and a colon is refused, wherever it is" 
   line = "{before}#{number}{between}:{each("", " p r* q s*", "a: note")}"
   for lines in lists {
     for at in 0..=lines.size {
-      expect parse(with_line(lines, at, line)) fails BadLine { line: number_given, .. }
-        and number_given == at + 1
+      expect refusal_of(with_line(lines, at, line))
+        == BadLine { line: at + 1, mistake: :crossing_or_comment }
     }
   }
 }
@@ -135,10 +128,6 @@ test "any other line that begins with # is skipped, wherever it is" {
 const spaces = " \u{a0}\u{1680}\u{2000}\u{2001}\u{2002}\u{2003}\u{2004}\u{2005}\u{2006}\u{2007}"
   + "\u{2008}\u{2009}\u{200a}\u{202f}\u{205f}\u{3000}"
 
-fn outcome(text: Str) -> (Listing?, BadLine?) {
-  (parse(text), none) catch bad { (none, bad) }
-}
-
 test "any space, put anywhere outside a title, does what a plain one does" {
   space = each(spaces.char_list())
   list = each(
@@ -150,7 +139,13 @@ test "any space, put anywhere outside a title, does what a plain one does" {
   )
   for at in 0..=list.size {
     if list[..at].contains("title:") { break }
-    expect outcome("{list[..at]}{space}{list[at..]}") == outcome("{list[..at]} {list[at..]}")
+    spaced = "{list[..at]}{space}{list[at..]}"
+    expected = parse("{list[..at]} {list[at..]}") catch bad {
+      expect refusal_of(spaced) == bad
+      continue
+    }
+
+    expect parse(spaced) == expected
   }
 }
 
@@ -159,12 +154,12 @@ test "a title keeps every space but the plain ones at its ends" {
   title = "{space}a{space}b:{space}"
   expect parse("{space}title{space}: {title} \r\n").title == title
   expect parse("title:{space}").title == "{space}"
-  expect parse("title: a\r{space}") fails BadLine { line: 1, mistake: :unprintable }
+  expect refusal_of("title: a\r{space}") == BadLine { line: 1, mistake: :unprintable }
 }
 
 // The numbers of the characters that a list's refusal names.
 fn named_characters(text: Str) -> List<Text> {
-  bad = outcome(text).1 else panic("the list is refused")
+  bad = refusal_of(text) else panic("the list is refused")
   bad.message().words().filter(word => word.starts_with("U+")).map(word => copy word)
 }
 

@@ -5,6 +5,7 @@ import io
 import system
 import ./diagram { Diagram }
 import ./listing
+import ./mistakes
 import ./numbering
 import ./pd
 import ./pd_writer
@@ -126,7 +127,7 @@ fn main() -> u8 {
   run(options) catch failure {
     return match failure {
       NotText(_) => report(1, "the list isn't UTF-8 text")
-      listing.BadLine(bad) => report(1, bad.message())
+      mistakes.BadLine(bad) => report(1, bad.message())
       EmptyList(_) => report(1, "the list has no crossings or rings")
       shadow.NotFlat(refusal) => report(1, refusal.message())
       pd_writer.TooManyStrands(_) =>

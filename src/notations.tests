@@ -1,6 +1,6 @@
 // Compares the reading of codes and braids, and the printing of codes, with the model's.
 import ./diagram { Diagram }
-import ./listing { BadLine }
+import ./mistakes { BadLine }
 import ./model { Code, Link, Reading }
 import ./pd_writer
 import ./samples { Scribble, Sprout, diagram_of }
@@ -57,7 +57,12 @@ test "every code of up to three crossings is read or refused as the model says, 
     if code.reading() is some(reading) {
       expect_read(reading)
     } else {
-      expect diagram_of(code.text()) fails BadLine { line: 1, mistake: :two_directions(_, _) }
+      expect diagram_of(code.text()) fails BadLine {
+        line: 1,
+        mistake: :two_directions(_, _),
+        code_start: none,
+        culprit: none,
+      }
     }
   }
 }

@@ -1,5 +1,6 @@
 // Finds the two ends of each strand. Ends are numbered in the order that they're listed.
-import ./listing { BadLine, Listing }
+import ./listing { Listing }
+import ./mistakes { BadLine }
 
 pub spec fn end_count(list: Listing) -> Int { 4 * list.entries.size }
 

@@ -1,29 +1,8 @@
 // Reads the crossings and loops of a PD code, which may take several lines.
 import scan
 import ./brackets
-import ./listing { BadLine, Mistake }
+import ./mistakes { BadLine, Mistake }
 import ./pd { Part, highest_strand }
-
-pub type Flaw =
-  | empty
-  | stray(Text)
-  | number_too_high(Text)
-  | unmatched_bracket
-  | unclosed_bracket
-  | bad_crossing
-  | bad_loop
-
-pub fn Flaw.message(self) -> Text {
-  match self {
-    :empty => "the PD code has no crossings or loops"
-    :stray(word) => "'{word}' can't be part of a PD code"
-    :number_too_high(digits) => "a strand's number is from 0 to {highest_strand}, but not {digits}"
-    :unmatched_bracket => "a closing bracket has no opening one that matches it"
-    :unclosed_bracket => "the PD code has a bracket that's never closed"
-    :bad_crossing => "a crossing is four numbers in brackets, as in 'X[1,5,2,4]'"
-    :bad_loop => "a loop has one number, as in 'Loop[7]'"
-  }
-}
 
 type Token = open | close | comma | number(Int) | loop_word | label
 
@@ -41,12 +20,12 @@ const separators = ascii_set("()[]\{}, \t")
 pub fn Reader.add_line(edit self, line: Int, text: Str) {
   var scanner = scan.new(text)
   while scanner.skip_to_token() is some(first) {
-    token = @next_token(edit scanner, first) catch flaw { fail Mistake.bad_code(flaw, @first_line) }
+    token = @next_token(line, edit scanner, first)
     @tokens.push((token, line))
   }
 }
 
-fn Reader.next_token(edit self, edit scanner: scan.Scanner, first: u8) -> Token {
+fn Reader.next_token(edit self, line: Int, edit scanner: scan.Scanner, first: u8) -> Token {
   if brackets.closing_for(first) is some(closing) {
     _ = scanner.next()
     @awaited.push(closing)
@@ -55,16 +34,23 @@ fn Reader.next_token(edit self, edit scanner: scan.Scanner, first: u8) -> Token 
 
   if first is ')' | ']' | '}' {
     _ = scanner.next()
-    if @awaited.pop() != first { fail Flaw.unmatched_bracket }
+    if @awaited.pop() != first { fail @refusal(line, :unmatched_bracket) }
     return :close
   }
 
   if scanner.eat(",") { return :comma }
   if scanner.eat("Loop") { return :loop_word }
   if scanner.eat("PD") or scanner.eat("X") { return :label }
-  if not first.is_digit() { fail Flaw.stray(scanner.eat_until_one_of(separators)) }
+  if not first.is_digit() {
+    word = scanner.eat_until_one_of(separators)
+    culprit = word.chars.first_where(c => mistakes.is_outside_ascii(c))
+    fail BadLine { ..@refusal(line, :stray_word(word)), culprit }
+  }
+
   digits = scanner.eat_while(digit_set)
-  :number(digits.parse_digits_max(10, highest_strand) else fail Flaw.number_too_high(digits))
+  number =
+    digits.parse_digits_max(10, highest_strand) else fail @refusal(line, :number_too_high(digits))
+  :number(number)
 }
 
 pub fn Reader.never_closed(self) -> BadLine { @refusal(@first_line, :unclosed_bracket) }
@@ -101,7 +87,7 @@ pub fn Reader.finish(self) -> List<Part> {
     }
   }
 
-  if parts.is_empty() { fail @refusal(@first_line, :empty) }
+  if parts.is_empty() { fail @refusal(@first_line, :empty_code) }
   parts
 }
 
@@ -110,6 +96,6 @@ fn is_innermost(rest: [Token]) -> Bool {
   rest.first_where(token => token is :open | :close) is some(:close)
 }
 
-fn Reader.refusal(self, line: Int, flaw: Flaw) -> BadLine {
-  BadLine { line, mistake: :bad_code(flaw, @first_line) }
+fn Reader.refusal(self, line: Int, mistake: Mistake) -> BadLine {
+  BadLine { line, mistake, code_start: if line == @first_line { none } else { @first_line } }
 }

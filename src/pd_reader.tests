@@ -1,11 +1,7 @@
 import ./listing { Entry, Listing, PlainRing, parse }
+import ./samples { refusal_of }
 
 fn ends_in(list: Str) -> List<Text> { parse(list).entries.map(entry => entry.ends.join(" ")) }
-
-fn refusal_of(list: Str) -> BadLine? {
-  _ = parse(list) catch bad { return bad }
-  none
-}
 
 test "reads a code's crossings and loops, over several lines" {
   list = parse("title: T\npd: PD[X[0, 999999,\n\n# A note\n007,3], Loop[8],\n(4,5,6,7)]\nring: z")
@@ -33,21 +29,21 @@ test "reads the ways that tables write a code" {
 }
 
 test "names what's wrong with a code" {
-  (code, flaw): (Str, Flaw) = each(
-    ("", :empty),
-    ("PD, X", :empty),
-    ("a b* c d", :stray("a")),
-    ("X[1,-3,2,4]", :stray("-3")),
-    ("X[1,3,2,4.0]", :stray(".0")),
-    ("X[1,3,2,4] # A note", :stray("#")),
-    ("Xp[1,3,2,4]", :stray("p")),
+  (code, mistake): (Str, Mistake) = each(
+    ("", :empty_code),
+    ("PD, X", :empty_code),
+    ("a b* c d", :stray_word("a")),
+    ("X[1,-3,2,4]", :stray_word("-3")),
+    ("X[1,3,2,4.0]", :stray_word(".0")),
+    ("X[1,3,2,4] # A note", :stray_word("#")),
+    ("Xp[1,3,2,4]", :stray_word("p")),
     ("X[1,3,2,1000000]", :number_too_high("1000000")),
     ("X[1,3,2,99999999999999999999]", :number_too_high("99999999999999999999")),
     ("X[1,3,2,4)", :unmatched_bracket),
     ("X[1,3,2,4]]", :unmatched_bracket),
     ("PD[X[1,3,2,4]\n", :unclosed_bracket),
   )
-  expect refusal_of("ring: z\npd: {code}") == BadLine { line: 2, mistake: :bad_code(flaw, 2) }
+  expect refusal_of("ring: z\npd: {code}") == BadLine { line: 2, mistake }
 }
 
 test "each innermost pair of brackets has four numbers, and no number is outside one" {
@@ -66,12 +62,12 @@ test "each innermost pair of brackets has four numbers, and no number is outside
     "[[1,3,2,4], 5]",
     "X[1,3,2,4\n5]",
   )
-  expect parse("pd: {code}") fails BadLine { line: 1, mistake: :bad_code(:bad_crossing, 1) }
+  expect refusal_of("pd: {code}") == BadLine { line: 1, mistake: :bad_crossing }
 }
 
 test "a loop has one number" {
   code = each("Loop", "Loop[]", "Loop 7", "Loop,[7]", "Loop[[7]]", "Loop[1,3,2,4]")
-  expect parse("pd: {code}") fails BadLine { line: 1, mistake: :bad_code(:bad_loop, 1) }
+  expect refusal_of("pd: {code}") == BadLine { line: 1, mistake: :bad_loop }
 }
 
 test "a mistake on a later line is reported there, along with where the code began" {
@@ -80,5 +76,5 @@ test "a mistake on a later line is reported there, along with where the code beg
 }
 
 test "a line of a code is checked for control characters too" {
-  expect parse("pd: [\n# A note\r(1,3,2,4)]") fails BadLine { line: 2, mistake: :unprintable }
+  expect refusal_of("pd: [\n# A note\r(1,3,2,4)]") == BadLine { line: 2, mistake: :unprintable }
 }

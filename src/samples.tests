@@ -3,6 +3,7 @@ import random
 import vectors { Vec2, vec2 }
 import ./diagram { Diagram }
 import ./listing
+import ./mistakes { BadLine }
 import ./numbering
 import ./tracing
 
@@ -17,6 +18,12 @@ pub const tangle: Str = embed "../examples/tangle.knot"
 pub fn diagram_of(text: Str) -> Diagram {
   list = listing.parse(text)
   numbering.number_rings(list, tracing.trace_rings(list))
+}
+
+// Why a list has no diagram, or none if it has one.
+pub fn refusal_of(text: Str) -> BadLine? {
+  _ = diagram_of(text) catch bad { return bad }
+  none
 }
 
 // Every way to join up the ends of `count` crossings, flat or not. Each gives every end's partner.

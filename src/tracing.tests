@@ -1,5 +1,5 @@
-import ./listing { BadLine }
-import ./samples { diagram_of }
+import ./mistakes { BadLine }
+import ./samples { diagram_of, refusal_of }
 
 test "the trefoil is one ring, with three right-handed crossings" {
   trefoil = diagram_of(samples.trefoil)
@@ -30,8 +30,8 @@ test "plain rings come after the others" {
 }
 
 test "a strand needs exactly two ends" {
-  expect diagram_of("a a* b c") fails BadLine { line: 1, mistake: :loose_end("b") }
-  expect diagram_of("a a* b b\nc c* d a") fails BadLine { line: 2, mistake: :overused_strand("a") }
-  expect diagram_of("ring: a\na a* b b") fails BadLine { line: 1, mistake: :ring_name_taken("a") }
-  expect diagram_of("ring: a\nring: a") fails BadLine { line: 2, mistake: :ring_name_taken("a") }
+  expect refusal_of("a a* b c") == BadLine { line: 1, mistake: :loose_end("b") }
+  expect refusal_of("a a* b b\nc c* d a") == BadLine { line: 2, mistake: :overused_strand("a") }
+  expect refusal_of("ring: a\na a* b b") == BadLine { line: 1, mistake: :ring_name_taken("a") }
+  expect refusal_of("ring: a\nring: a") == BadLine { line: 2, mistake: :ring_name_taken("a") }
 }
