@@ -1,6 +1,11 @@
 import ./diagram { Lowest }
 import ./samples { diagram_of, refusal_of }
 
+fn letters_in(text: Str) -> List<Letter> {
+  var source = lines.Source("braid:{text}")
+  parse(source.next_line() else panic("there's a line"))
+}
+
 test "reads numbers with spaces or commas between, and one pair of brackets" {
   text = each(
     " 1 -2\t99 -99 ",
@@ -9,10 +14,10 @@ test "reads numbers with spaces or commas between, and one pair of brackets" {
     "( 1 -2 99 -99 )",
     `{1,-02,99,-99}`,
   )
-  expect parse(1, text) == [1, -2, 99, -99]
+  expect letters_in(text) == [1, -2, 99, -99]
 }
 
-test "a number may have a plus sign, or a typeset minus" { expect parse(1, "+1 −2") == [1, -2] }
+test "a number may have a plus sign, or a typeset minus" { expect letters_in("+1 −2") == [1, -2] }
 
 test "a braid has only whole numbers from -99 to 99, and no 0" {
   word = each("0", "-0", "100", "-100", "99999999999999999999", "1.5", "a", "2*", "-", "--1", "1-2")

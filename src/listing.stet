@@ -1,8 +1,6 @@
 // Reads the lines of a crossing list, without asking how they connect.
-import unicode
 import ./braid
 import ./lines { Line }
-import ./mistakes { BadLine }
 import ./pd { Part }
 import ./pd_reader
 
@@ -23,88 +21,44 @@ pub data Listing {
 }
 
 pub fn parse(text: Str) -> Listing {
-  var listing = Listing {}, names = Set<Text>(), code: pd_reader.Reader? = none
-  for index, line in text.trim_prefix("\u{feff}").lines() {
-    spaced = with_plain_spaces(line)
-    content = spaced.trim()
-    if begins_like_crossing_number(content) {
-      fail BadLine { line: index + 1, mistake: :crossing_or_comment }
-    }
-
-    if content.is_empty() or is_comment(content) { continue }
-    listing.add_line(Line { number: index + 1, text: content }, edit names, edit code)
-    if code is some(closed) and not closed.is_open() {
-      listing.add_parts(closed.finish())
-      code = none
+  var listing = Listing {}, source = lines.Source(text), crossing_names = Set<Text>()
+  while source.next_line() is some(line) {
+    match line.kind {
+      :title => listing.set_title(line)
+      :ring => listing.add_plain_ring(line)
+      :unnamed_crossing => listing.add_crossing(line, listing.next_crossing_name())
+      :named_crossing => {
+        name = parse_name(line, line.head())
+        if not crossing_names.add(name) { fail line.refusal(:repeated_crossing(name)) }
+        listing.add_crossing(line, name)
+      }
+      :code => {
+        listing.use_notation(line, :code)
+        listing.add_parts(pd_reader.read(line, edit source))
+      }
+      :braid => {
+        listing.use_notation(line, :braid)
+        listing.add_parts(braid.read(line))
+      }
     }
   }
 
-  if code is some(unclosed) { fail unclosed.never_closed() }
   listing
 }
 
-// Turns each of Unicode's spaces into a plain one, except in the words of a title.
-fn with_plain_spaces(line: Str) -> Text {
-  if line.is_ascii() { return line }
-  var plain = ""
-  for c in line.chars {
-    plain.push_char(if unicode.category(c) is :space_separator { ' ' } else { c })
-  }
-
-  head = plain.cut(':').0
-  if head.trim() == "title" and line.cut(':').1 is some(words) { return "{head}:{words}" }
-  plain
+fn Listing.set_title(edit self, line: Line) {
+  if @title is not none { fail line.refusal(:second_title) }
+  @title = line.body()
 }
 
-// The pictures give crossings names such as #4, so a line that begins `#4:` may be meant as one.
-fn begins_like_crossing_number(content: Str) -> Bool {
-  (head, some(_)) = content.cut(':') else return false
-  digits = head.trim_end().strip_prefix("#") else return false
-  not digits.is_empty() and digits.bytes.all(byte => byte.is_digit())
+fn Listing.add_plain_ring(edit self, line: Line) {
+  [strand] = line.body().words().list() else fail line.refusal(:ring_needs_one_name)
+  @plain_rings.push(PlainRing { line: line.number, strand: parse_name(line, strand) })
 }
 
-// What an editor would show on a new line isn't part of a comment, so it's never skipped unread.
-fn is_comment(content: Str) -> Bool {
-  content.starts_with("#")
-    and not content.chars.any(c => Int(c) is 0x0b..=0x0d | 0x85 | 0x2028 | 0x2029)
-}
-
-// `code` is the PD code that's being read, if one has begun and hasn't ended.
-fn Listing.add_line(
-  edit self,
-  line: Line,
-  edit crossing_names: Set<Text>,
-  edit code: pd_reader.Reader?,
-) {
-  line.refuse_if_unprintable()
-  if edit code is some(reader) { return reader.add_line(line.number, line.text) }
-  (head, some(rest)) = line.text.cut(':') else {
-    @use_notation(line, :crossing_lines)
-    @entries.push(parse_entry(line, @next_crossing_name(), line.text))
-    return
-  }
-
-  name = parse_name(line, head.trim())
-  if name == "title" {
-    if @title is not none { fail line.refusal(:second_title) }
-    @title = rest.trim()
-  } else if name == "ring" {
-    [strand] = rest.words().list() else fail line.refusal(:ring_needs_one_name)
-    @plain_rings.push(PlainRing { line: line.number, strand: parse_name(line, strand) })
-  } else if name == "pd" {
-    @use_notation(line, :code)
-    var reader = pd_reader.Reader(line.number)
-    reader.add_line(line.number, rest)
-    code = reader
-  } else if name == "braid" {
-    @use_notation(line, :braid)
-    @add_parts(braid.closure(braid.parse(line.number, rest), line.number))
-  } else {
-    @use_notation(line, :crossing_lines)
-    if crossing_names.has(name) { fail line.refusal(:repeated_crossing(name)) }
-    crossing_names.add(name)
-    @entries.push(parse_entry(line, name, rest))
-  }
+fn Listing.add_crossing(edit self, line: Line, name: Str) {
+  @use_notation(line, :crossing_lines)
+  @entries.push(parse_entry(line, name))
 }
 
 // Only a crossing's line may follow others of its kind.
@@ -141,12 +95,12 @@ fn Listing.numbered_strand(edit self, number: Int) -> Text {
   name
 }
 
-fn parse_entry(line: Line, name: Str, text: Str) -> Entry {
+fn parse_entry(line: Line, name: Str) -> Entry {
   claim if succeeds {
-    result.name == name and has_ends_of(result, text.word_list())
+    result.name == name and has_ends_of(result, line.body().word_list())
   }
 
-  words = text.words().list()
+  words = line.body().words().list()
   if words.size != 4 {
     fail line.refusal_naming_invisible(:not_four_ends(words.size))
   }

@@ -1,3 +1,5 @@
+import unicode
+import ./mistakes { BadLine }
 import ./samples { refusal_of }
 
 test "reads a title, crossings and plain rings, and skips comments" {

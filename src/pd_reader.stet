@@ -1,23 +1,31 @@
 // Reads the crossings and loops of a PD code, which may take several lines.
 import scan
 import ./brackets
+import ./lines { Line }
 import ./mistakes { BadLine, Mistake }
 import ./pd { Part, highest_strand }
 
+// Reads the code that begins on a `pd:` line. While a bracket is open, it takes the next line too.
+pub fn read(first: Line, edit source: lines.Source) -> List<Part> {
+  var reader = Reader { first_line: first.number }
+  reader.add_tokens(first.number, first.body())
+  while not reader.awaited.is_empty() {
+    line = source.next_line() else fail first.refusal(:unclosed_bracket)
+    reader.add_tokens(line.number, line.text())
+  }
+
+  reader.parts()
+}
+
 type Token = open | close | comma | number(Int) | loop_word | label
 
-// `awaited` has the closing bracket for each one that's open.
-pub type Reader { first_line: Int, tokens: List<(Token, Int)> = [], awaited: List<u8> = [] }
-
-pub fn Reader.new(first_line: Int) -> Reader { Reader { first_line } }
-
-// While a bracket is open, the code continues on the next line.
-pub fn Reader.is_open(self) -> Bool { not @awaited.is_empty() }
+// Each token comes with its line. `awaited` has the closing bracket for each one that's open.
+type Reader { first_line: Int, tokens: List<(Token, Int)> = [], awaited: List<u8> = [] }
 
 const digit_set = ascii_set("0123456789")
 const separators = ascii_set("()[]\{}, \t")
 
-pub fn Reader.add_line(edit self, line: Int, text: Str) {
+fn Reader.add_tokens(edit self, line: Int, text: Str) {
   var scanner = scan.new(text)
   while scanner.skip_to_token() is some(first) {
     token = @next_token(line, edit scanner, first)
@@ -53,9 +61,7 @@ fn Reader.next_token(edit self, line: Int, edit scanner: scan.Scanner, first: u8
   :number(number)
 }
 
-pub fn Reader.never_closed(self) -> BadLine { @refusal(@first_line, :unclosed_bracket) }
-
-pub fn Reader.finish(self) -> List<Part> {
+fn Reader.parts(self) -> List<Part> {
   tokens = @tokens.map(((token, _)) => token)
   var parts = List<Part>(), at = 0
   while at < tokens.size {
