@@ -1,11 +1,11 @@
 // Checks finished pages as a reader sees them. The limits here are the tests' own, in pixels, so
 // that a change to the program's sizes can't move them.
 import ./model { Reading }
-import ./read_back
-import ./reader { Picture }
+import ./list_comparer
+import ./crossing_finder { Picture }
 import ./samples { Scribble, Sprout, diagram_of }
 import ./sheet { Settings }
-import ./viewer { Bounds, Mark, Page, Panel, Point }
+import ./svg_parser { Bounds, Mark, Page, Panel, Point }
 
 const least_paper = 2.0
 
@@ -61,7 +61,7 @@ fn links_of(panel: Panel) -> List<Link> {
 }
 
 fn Link.distance_to(self, point: Point) -> F64 {
-  (point - reader.nearest_on(@from, @to, point)).length()
+  (point - crossing_finder.nearest_on(@from, @to, point)).length()
 }
 
 // The ropes are thick enough to see, and have paper between them, at the underpasses too.
@@ -153,10 +153,10 @@ fn expect_reported_links(panel: Panel, report: Report) {
 fn expect_listed_walks(panel: Panel, report: Report, list: Str) {
   picture = Picture.of(panel)
   names = picture.names(panel.marks)
-    .map(label => read_back.full_name(list, label else panic("every crossing has a label")))
+    .map(label => list_comparer.full_name(list, label else panic("every crossing has a label")))
   if picture.ropes.size == 1 {
     // A knot has no number or arrow, so it may run either way.
-    listed = read_back.walk_in_list(list, diagram_of(list).rings[0].name())
+    listed = list_comparer.walk_in_list(list, diagram_of(list).rings[0].name())
     expect [1, -1].any(direction => is_same_walk(picture.walk(0, direction), names, listed))
     return
   }
@@ -167,7 +167,7 @@ fn expect_listed_walks(panel: Panel, report: Report, list: Str) {
     expect is_same_walk(
       picture.walk(rope, ring.direction),
       names,
-      read_back.walk_in_list(list, strand),
+      list_comparer.walk_in_list(list, strand),
     )
   }
 }
@@ -181,14 +181,14 @@ fn is_same_walk(walk: [(Int, Bool)], names: [Text], listed: [(Text, Bool)]) -> B
 
 // Each ring has a color of its own, which it keeps in every picture and in the report.
 fn expect_ring_colors(page: Page) {
-  badges = reader.badges_in(page.marks)
+  badges = crossing_finder.badges_in(page.marks)
   for a in badges {
     expect badges.all(b => (a.number == b.number) == (a.color == b.color))
   }
 }
 
 fn expect_sound_page(list: Str, settings: Settings) {
-  page = viewer.open(sheet.render(diagram_of(list), settings))
+  page = svg_parser.open(sheet.render(diagram_of(list), settings))
   expect_room(page)
   expect_ring_colors(page)
   parts = page.parts()
@@ -244,7 +244,7 @@ test "a name is cut short only if it has no room among the crossings" {
   expect_sound_page(list, settings)
   svg = sheet.render(diagram_of(list), settings)
   expect svg.contains("…<") == is_cut
-  panel = viewer.open(svg).parts().panels[0]
+  panel = svg_parser.open(svg).parts().panels[0]
   expect Picture.of(panel).names(panel.marks).all(name => name is not none)
 }
 
@@ -261,7 +261,7 @@ test "the page of a scribble is sound" {
 }
 
 fn only_panel(list: Str, label_all: Bool = false) -> Panel {
-  viewer.open(sheet.render(diagram_of(list), Settings { show: :given, label_all }))
+  svg_parser.open(sheet.render(diagram_of(list), Settings { show: :given, label_all }))
     .parts().panels[0]
 }
 
@@ -302,7 +302,8 @@ test "names of any length hide no gap, number or arrow" {
 // and they have the model's signs.
 fn expect_directions_followed(reading: Reading) {
   expect_sound_page(reading.text, Settings {})
-  parts = viewer.open(sheet.render(diagram_of(reading.text), Settings { label_all: true })).parts()
+  parts =
+    svg_parser.open(sheet.render(diagram_of(reading.text), Settings { label_all: true })).parts()
   report = Report.of(parts.report)
   expect report.key == Map.of_pairs(List.filled_by(reading.key.size, i => (i + 1, reading.key[i])))
   for panel in parts.panels {

@@ -1,7 +1,7 @@
 import tasks
-import ./read_back
+import ./list_comparer
 import ./samples { Scribble, diagram_of }
-import ./viewer
+import ./svg_parser
 
 fn as_given(list: Str, title: Str? = none) -> Text {
   render(diagram_of(list), Settings { title, show: :given })
@@ -12,18 +12,18 @@ test "the SVG of each example reads back as its list" {
     samples.trefoil, samples.figure_eight, samples.hopf, samples.solomon, samples.whitehead,
     samples.borromean,
   )
-  expect read_back.matches(as_given(list), list)
+  expect list_comparer.matches(as_given(list), list)
 }
 
 test "the SVG of a scribble reads back as its list" {
   set_time_limit(120s)
   seed = each(100..124)
   list = Scribble { seed: u32(seed), rings: 1 + seed % 3, corners: 4 + seed % 4 }.text()
-  expect read_back.matches(as_given(list), list)
+  expect list_comparer.matches(as_given(list), list)
 }
 
 test "a trefoil doesn't read back as its mirror image" {
-  expect not read_back.matches(as_given(samples.trefoil), "a* e b d\nc* a d f\ne* c f b")
+  expect not list_comparer.matches(as_given(samples.trefoil), "a* e b d\nc* a d f\ne* c f b")
 }
 
 test "a title can't add markup" {
@@ -37,16 +37,17 @@ test "each step has its own picture, with the next twist shaded and named" {
   svg = render(diagram_of(kinked_trefoil), Settings {})
   (first, some(second)) =
     svg.cut_text("As given: 4 crossings") else panic("there's no first caption")
-  expect read_back.matches(first, kinked_trefoil) and read_back.matches(second, samples.trefoil)
+  expect list_comparer.matches(first, kinked_trefoil)
+    and list_comparer.matches(second, samples.trefoil)
   expect first.count("class=\"twist\"") == 1 and second.count("class=\"twist\"") == 0
   expect first.contains(">K<") and not svg.contains(">A<")
   expect second.contains("Next, remove 1 kink (shaded)") and second.contains("Step 1: 3 crossings")
 }
 
 test "can show only the first picture, or only the last" {
-  expect read_back.matches(as_given(kinked_trefoil), kinked_trefoil)
+  expect list_comparer.matches(as_given(kinked_trefoil), kinked_trefoil)
   svg = render(diagram_of(kinked_trefoil), Settings { show: :simplified })
-  expect read_back.matches(svg, samples.trefoil)
+  expect list_comparer.matches(svg, samples.trefoil)
 }
 
 test "each rope is stroked along its own path" {
@@ -78,14 +79,14 @@ test "a picture looks as it does alone, whatever else is on its web page" {
   }
 
   for svg in svgs {
-    alone = viewer.open(svg)
-    expect svgs.all(above => viewer.open(svg, above: above) == alone)
+    alone = svg_parser.open(svg)
+    expect svgs.all(above => svg_parser.open(svg, above: above) == alone)
   }
 }
 
 test "the figure-eight and the Borromean rings look the same when pasted below the trefoil" {
   svg = as_given(each(samples.figure_eight, samples.borromean))
-  expect viewer.open(svg, above: as_given(samples.trefoil)) == viewer.open(svg)
+  expect svg_parser.open(svg, above: as_given(samples.trefoil)) == svg_parser.open(svg)
 }
 
 test "--show simplified doesn't keep the steps of a long braid" {

@@ -1,11 +1,11 @@
 // Checks that the steps on a finished page point at what they remove.
-import ./reader { Picture }
+import ./crossing_finder { Picture }
 import ./samples { Scribble, diagram_of }
 import ./sheet { Settings }
-import ./viewer { Panel, Point }
+import ./svg_parser { Panel, Point }
 
 fn panels_of(list: Str, label_all: Bool) -> List<Panel> {
-  viewer.open(sheet.render(diagram_of(list), Settings { label_all })).parts().panels
+  svg_parser.open(sheet.render(diagram_of(list), Settings { label_all })).parts().panels
 }
 
 fn sides_of(outline: [Point]) -> List<(Point, Point)> {
@@ -15,7 +15,7 @@ fn sides_of(outline: [Point]) -> List<(Point, Point)> {
 }
 
 fn is_on_border(point: Point, sides: [(Point, Point)]) -> Bool {
-  sides.any(((from, to)) => (reader.nearest_on(from, to, point) - point).length() < 3.0)
+  sides.any(((from, to)) => (crossing_finder.nearest_on(from, to, point) - point).length() < 3.0)
 }
 
 fn is_inside(point: Point, sides: [(Point, Point)]) -> Bool {

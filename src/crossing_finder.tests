@@ -1,6 +1,6 @@
 // Works out from a picture's marks what a reader would: where the ropes cross, which number each
 // has, and which way its arrow points.
-import ./viewer { Badge, Bounds, Mark, Panel, Point, Rope, Shape }
+import ./svg_parser { Badge, Bounds, Mark, Panel, Point, Rope, Shape }
 
 // The place on a rope that's nearest to something. `step` counts the rope's points up to there.
 pub data Place { rope: Int, step: Int, point: Point, heading: Point, distance: F64 }
