@@ -1,5 +1,5 @@
 // Works out from a picture's marks what a reader would: where the ropes cross, which number each
-// has, and which way its arrow points.
+// has, and which way its arrow points. It shares no code with the program.
 import ./svg_parser { Badge, Bounds, Mark, Panel, Point, Rope, Shape }
 
 // The place on a rope that's nearest to something. `step` counts the rope's points up to there.
@@ -12,6 +12,7 @@ pub data Ring { number: Int, direction: Int }
 
 pub data Picture { ropes: List<Rope>, crossings: List<Crossing> }
 
+// Takes the rope that's nearest to the middle of each gap to be the one on top.
 pub fn Picture.of(panel: Panel) -> Picture {
   var picture = Picture { ropes: panel.ropes(), crossings: [] }
   for index, rope in copy picture.ropes {

@@ -1,12 +1,13 @@
-// Compares a finished SVG with the text of a list. It shares no code with the program, so it also
-// covers the reading of the list and the writing of the file.
-import vectors { Vec2, vec2 }
+// Compares a picture from a finished SVG with the text of a list. It shares no code with the
+// program, so it also covers the reading of the list and the writing of the file.
+import ./crossing_finder { Picture }
+import ./svg_parser { Panel }
 
 // Ends are numbered four to a crossing, counterclockwise as the viewer sees them.
 data End { strand: Text, is_on_top: Bool, crossing: Text = "" }
 
-pub fn matches(svg: Str, list: Str) -> Bool {
-  shape(ends_in_picture(svg)) == shape(ends_in_list(list))
+pub fn matches(panel: Panel, list: Str) -> Bool {
+  shape(ends_in_picture(Picture.of(panel))) == shape(ends_in_list(list))
 }
 
 fn ends_in_list(list: Str) -> List<End> {
@@ -57,51 +58,20 @@ fn partner_of(ends: [End], end: Int) -> Int {
     else panic("a strand has two ends")
 }
 
-data Dot { ring: Int, place: Vec2<F64>, next: Vec2<F64>, ends_arc: Bool }
-
-fn dots_in(svg: Str) -> List<Dot> {
-  var dots = List<Dot>()
-  for ring, rope in svg.split_text("class=\"rope\"").list()[1..] {
-    path = (rope.cut_text(" d=\"M").1 else panic("a rope has a path")).cut('"').0
-    arcs = path.split('M').map(arc => arc.words().map(pair => point_of(pair)))
-    for number, arc in arcs {
-      for i, place in arc {
-        next = arc.get(i + 1) else arcs[(number + 1) % arcs.size][0]
-        dots.push(Dot { ring, place, next, ends_arc: i + 1 == arc.size })
-      }
-    }
-  }
-
-  dots
-}
-
-fn point_of(pair: Str) -> Vec2<F64> {
-  [some(x), some(y)] = pair.split(',').map(part => part.to_float()) else panic("two numbers")
-  vec2(x, y)
-}
-
-// Takes the rope that's nearest to the middle of each gap to be the one on top.
-fn ends_in_picture(svg: Str) -> List<End> {
-  dots = dots_in(svg)
-  var exits = List<(Int, Int)>()  // a dot, and the end by which the rope leaves a crossing there
-  for under, gap in dots {
-    if not gap.ends_arc or gap.place == gap.next { continue }
-    middle = gap.place.mix(gap.next, 0.5)
-    over = dots.find_min_by(dot => (dot.place - middle).length()) else panic("there are dots")
-
-    // With y pointing down, a positive cross product is a turn to the right.
-    heads_right = (gap.next - gap.place).cross(dots[over].next - dots[over].place) > 0.0
-    first_end = 2 * exits.size
-    exits.push((under, first_end + 2))
-    exits.push((over, first_end + if heads_right { 1 } else { 3 }))
+fn ends_in_picture(picture: Picture) -> List<End> {
+  var exits = List<(Int, Int, Int)>()  // a rope, a step along it, and the end that it leaves by
+  for index, crossing in picture.crossings {
+    (over, under) = (crossing.over, crossing.under)
+    exits.push((under.rope, under.step, 4 * index + 2))
+    exits.push((over.rope, over.step, 4 * index + if crossing.sign() > 0 { 1 } else { 3 }))
   }
 
   var ends = List.filled_by(2 * exits.size, i => End { strand: "", is_on_top: i % 2 == 1 })
   exits.sort()
-  for ring in exits.chunks_by(exit => dots[exit.0].ring) {
-    for i, (_, end) in ring {
+  for rope in exits.chunks_by(exit => exit.0) {
+    for i, (_, _, end) in rope {
       ends[end].strand = "{end}"
-      ends[ring[(i + 1) % ring.size].1 ^ 2].strand = "{end}"
+      ends[rope[(i + 1) % rope.size].2 ^ 2].strand = "{end}"
     }
   }
 

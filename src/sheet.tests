@@ -7,23 +7,29 @@ fn as_given(list: Str, title: Str? = none) -> Text {
   render(diagram_of(list), Settings { title, show: :given })
 }
 
+// Whether the page's only picture reads back as the list.
+fn reads_back_as(svg: Str, list: Str) -> Bool {
+  [panel] = svg_parser.open(svg).parts().panels else panic("the page has one picture")
+  list_comparer.matches(panel, list)
+}
+
 test "the SVG of each example reads back as its list" {
   list = each(
     samples.trefoil, samples.figure_eight, samples.hopf, samples.solomon, samples.whitehead,
     samples.borromean,
   )
-  expect list_comparer.matches(as_given(list), list)
+  expect reads_back_as(as_given(list), list)
 }
 
 test "the SVG of a scribble reads back as its list" {
   set_time_limit(120s)
   seed = each(100..124)
   list = Scribble { seed: u32(seed), rings: 1 + seed % 3, corners: 4 + seed % 4 }.text()
-  expect list_comparer.matches(as_given(list), list)
+  expect reads_back_as(as_given(list), list)
 }
 
 test "a trefoil doesn't read back as its mirror image" {
-  expect not list_comparer.matches(as_given(samples.trefoil), "a* e b d\nc* a d f\ne* c f b")
+  expect not reads_back_as(as_given(samples.trefoil), "a* e b d\nc* a d f\ne* c f b")
 }
 
 test "a title can't add markup" {
@@ -35,19 +41,21 @@ const kinked_trefoil = "A: x e* b d\nB: c a* d f\nC: e c* f b\nK: a x* y y"
 
 test "each step has its own picture, with the next twist shaded and named" {
   svg = render(diagram_of(kinked_trefoil), Settings {})
+  [before, after] = svg_parser.open(svg).parts().panels else panic("the page has two pictures")
+  expect list_comparer.matches(before, kinked_trefoil)
+  expect list_comparer.matches(after, samples.trefoil)
+
   (first, some(second)) =
     svg.cut_text("As given: 4 crossings") else panic("there's no first caption")
-  expect list_comparer.matches(first, kinked_trefoil)
-    and list_comparer.matches(second, samples.trefoil)
   expect first.count("class=\"twist\"") == 1 and second.count("class=\"twist\"") == 0
   expect first.contains(">K<") and not svg.contains(">A<")
   expect second.contains("Next, remove 1 kink (shaded)") and second.contains("Step 1: 3 crossings")
 }
 
 test "can show only the first picture, or only the last" {
-  expect list_comparer.matches(as_given(kinked_trefoil), kinked_trefoil)
+  expect reads_back_as(as_given(kinked_trefoil), kinked_trefoil)
   svg = render(diagram_of(kinked_trefoil), Settings { show: :simplified })
-  expect list_comparer.matches(svg, samples.trefoil)
+  expect reads_back_as(svg, samples.trefoil)
 }
 
 test "each rope is stroked along its own path" {

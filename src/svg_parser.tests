@@ -21,7 +21,7 @@ pub data Page { size: Point, marks: List<Mark> }
 data Tag { name: Text, attributes: Map<Text, Text>, text: Text }
 
 // What an element inherits from those around it.
-data Context { origin: Point, anchor: Text, has_round_ends: Bool }
+data Context { origin: Point, anchor: Text, has_round_ends: Bool, class: Text = "" }
 
 // `above` is what comes earlier in the same web page, where an id means the first element with it.
 pub fn open(svg: Str, above: Str = "") -> Page {
@@ -103,6 +103,7 @@ fn Tag.inside(self, outer: Context) -> Context {
     context.origin += point_of(move.trim_prefix("translate(").trim_suffix(")"))
   }
 
+  if @attributes.get("class") is some(class) { context.class = class }
   if @attributes.get("text-anchor") is some(anchor) { context.anchor = anchor }
   if @attributes.get("stroke-linecap") is some(cap) { context.has_round_ends = cap == "round" }
   context
@@ -124,7 +125,7 @@ fn Page.add_shape(edit self, tag: Tag, context: Context) {
 }
 
 fn Page.add_rope(edit self, tag: Tag, path: Str, context: Context) {
-  expect context.has_round_ends
+  expect context.has_round_ends and context.class == "rope"
   arcs = lines_of(path, context.origin)
   @marks.push(:rope(Rope { arcs, width: tag.number("stroke-width"), color: tag.get("stroke") }))
 }
@@ -207,6 +208,7 @@ pub fn Page.parts(self) -> Parts {
     }
   }
 
+  expect not marks.any(mark => mark is :rope(_))
   Parts { ..parts, report: marks }
 }
 
