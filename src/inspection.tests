@@ -33,7 +33,7 @@ test "accepts a true picture, and not its mirror image" {
 
 test "rejects the wrong strand on top" {
   ropes = [Rope { arcs: [arc(0.0, 57, 303), arc(0.0, 327, 393)] }, circle(141.0)]
-  expect shows(ropes, diagram_of("a c* b d\nc* a d b"))
+  expect shows(ropes, diagram_of(samples.ring_on_ring))
   expect not shows(ropes, diagram_of(samples.hopf))
 }
 
@@ -96,7 +96,7 @@ test "rejects ropes that cross between points that are far apart" {
 
 test "rejects the wrong ring on top" {
   below = Rope { arcs: [arc(0.0, 57, 303), arc(0.0, 327, 393)] }
-  diagram = diagram_of("a c* b d\nc* a d b\nring: z")
+  diagram = diagram_of("{samples.ring_on_ring}\nring: z")
   expect shows([below, circle(141.0), circle(500.0)], diagram)
   expect not shows([below, circle(500.0), circle(141.0)], diagram)
 }

@@ -229,7 +229,7 @@ fn with_names(list: Str, suffix: Str) -> Text {
 
 test "long names are written in full, on the page and clear of the gaps" {
   list = with_names(
-    each("a e* b d\nc a* d f\ne c* f b", "a c* b d\nc* a d b"),
+    each("a e* b d\nc a* d f\ne c* f b", samples.ring_on_ring),
     "-is-a-crossing-with-a-long-name",
   )
   expect_sound_page(list, Settings { label_all: true })
@@ -256,7 +256,7 @@ test "a label that other labels have crowded out still hides no gap" {
 test "the page of a scribble is sound" {
   set_time_limit(120s)
   seed = each(200..224)
-  list = Scribble { seed: u32(seed), rings: 1 + seed % 3, corners: 3 + seed % 4 }.text()
+  list = Scribble.of_seed(seed, corners: 3 + seed % 4).text()
   expect_sound_page(list, Settings { label_all: each(false, true) })
 }
 
@@ -334,6 +334,6 @@ test "the arrows and signs follow a braid's directions, at every step" {
 test "the arrows and signs follow a code's directions, at every step" {
   set_time_limit(120s)
   seed = each(500..512)
-  scribble = Scribble { seed: u32(seed), rings: 1 + seed % 3, corners: 3 + seed % 4 }
+  scribble = Scribble.of_seed(seed, corners: 3 + seed % 4)
   expect_directions_followed(model.scribbled_code(scribble))
 }

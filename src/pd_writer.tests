@@ -5,7 +5,7 @@ fn code_of(list: Str) -> Text { write(diagram_of(list), none) }
 
 test "a crossing begins with the strand that runs in underneath" {
   expect code_of(samples.trefoil) == "pd: PD[X[1,5,2,4], X[3,1,4,6], X[5,3,6,2]]\n"
-  expect code_of("a* e b d\nc* a d f\ne* c f b") == "pd: PD[X[1,4,2,5], X[3,6,4,1], X[5,2,6,3]]\n"
+  expect code_of(samples.mirrored_trefoil) == "pd: PD[X[1,4,2,5], X[3,6,4,1], X[5,2,6,3]]\n"
 }
 
 test "the numbers run on from ring to ring, and the loops come last" {

@@ -32,9 +32,7 @@ test "draws every flat list of one or two crossings" {
 test "draws scribbles" {
   set_time_limit(120s)
   seed = each(0..24)
-  expect_drawn(
-    diagram_of(Scribble { seed: u32(seed), rings: 1 + seed % 3, corners: 3 + seed % 5 }.text())
-  )
+  expect_drawn(diagram_of(Scribble.of_seed(seed, corners: 3 + seed % 5).text()))
 }
 
 test "draws separate pieces and plain rings side by side" {

@@ -16,7 +16,7 @@ test "a spiral is opened at its middle" {
 }
 
 test "a twist is never the outside, even where all regions are alike" {
-  stages = simplify.stages(diagram_of("a c* b d\nc* a d b"))
+  stages = simplify.stages(diagram_of(samples.ring_on_ring))
   expect choose_outsides(stages)[0][0].outside != stages[0].twists[0].region
 }
 

@@ -15,6 +15,11 @@ pub const whitehead: Str = embed "../examples/whitehead.knot"
 pub const borromean: Str = embed "../examples/borromean.knot"
 pub const tangle: Str = embed "../examples/tangle.knot"
 
+pub const mirrored_trefoil = "a* e b d\nc* a d f\ne* c f b"
+
+// One ring lies on top of another, and isn't linked with it.
+pub const ring_on_ring = "a c* b d\nc* a d b"
+
 pub fn diagram_of(text: Str) -> Diagram {
   list = listing.parse(text)
   numbering.number_rings(list, tracing.trace_rings(list))
@@ -57,6 +62,11 @@ pub type CornerCount = Int where 3 <= it <= 7
 
 // Random polygons dropped on the page. Their list lies flat, since it's read from a real picture.
 pub data Scribble { seed: u32, rings: RingCount, corners: CornerCount }
+
+// The seed also chooses how many rings there are, so that a run of seeds has each count.
+pub fn Scribble.of_seed(seed: Int, corners: CornerCount) -> Scribble {
+  Scribble { seed: u32(seed), rings: 1 + seed % 3, corners }
+}
 
 data Side { ring: Int, from: Vec2<F64>, to: Vec2<F64> }
 

@@ -24,12 +24,12 @@ test "the SVG of each example reads back as its list" {
 test "the SVG of a scribble reads back as its list" {
   set_time_limit(120s)
   seed = each(100..124)
-  list = Scribble { seed: u32(seed), rings: 1 + seed % 3, corners: 4 + seed % 4 }.text()
+  list = Scribble.of_seed(seed, corners: 4 + seed % 4).text()
   expect reads_back_as(as_given(list), list)
 }
 
 test "a trefoil doesn't read back as its mirror image" {
-  expect not reads_back_as(as_given(samples.trefoil), "a* e b d\nc* a d f\ne* c f b")
+  expect not reads_back_as(as_given(samples.trefoil), samples.mirrored_trefoil)
 }
 
 test "a title can't add markup" {
@@ -71,7 +71,7 @@ test "each rope is stroked along its own path" {
 test "a picture looks as it does alone, whatever else is on its web page" {
   set_time_limit(120s)
   seed = each(600..608)
-  scribble = Scribble { seed: u32(seed), rings: 1 + seed % 3, corners: 5 }
+  scribble = Scribble.of_seed(seed, corners: 5)
   other = Scribble { ..scribble, seed: u32(seed + 100) }
 
   // All have the same title, and the braids differ only in which ropes are on top.

@@ -10,7 +10,7 @@ test "untwists a kink, whichever way it curls" {
 }
 
 test "pulls one ring off another that it only lies on" {
-  expect crossing_counts("a c* b d\nc* a d b") == [2, 0]
+  expect crossing_counts(samples.ring_on_ring) == [2, 0]
 }
 
 test "separate twists go in one step, and one that they uncover in the next" {
@@ -91,7 +91,7 @@ test "the Jones polynomial tells the samples apart" {
   texts = [
     "ring: a",
     samples.trefoil,
-    "a* e b d\nc* a d f\ne* c f b",
+    samples.mirrored_trefoil,
     samples.figure_eight,
     samples.whitehead,
     "ring: a\nring: b",
@@ -102,9 +102,7 @@ test "the Jones polynomial tells the samples apart" {
 test "simplifying keeps the Jones polynomial" {
   var steps = 0
   for seed in 0..300 {
-    given = diagram_of(
-      Scribble { seed: u32(seed), rings: 1 + seed % 3, corners: [7, 4, 3][seed % 3] }.text()
-    )
+    given = diagram_of(Scribble.of_seed(seed, corners: [7, 4, 3][seed % 3]).text())
     if given.crossings.size > 12 { continue }  // Kauffman's sum doubles with each crossing.
     expected = jones(given)
     for stage in stages(given)[1..] {

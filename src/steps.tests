@@ -112,7 +112,7 @@ test "each step shades and names just what the next one lacks" {
       samples.tangle,
       samples.spiral(5),
       "a a* b b",
-      "a c* b d\nc* a d b",
+      samples.ring_on_ring,
       "{samples.trefoil}x x* y y\np r* q s\nr* p s q\nring: z",
     )
   )
@@ -121,5 +121,5 @@ test "each step shades and names just what the next one lacks" {
 test "each step of a scribble shades and names just what the next one lacks" {
   set_time_limit(120s)
   seed = each(300..324)
-  expect_true_steps(Scribble { seed: u32(seed), rings: 1 + seed % 3, corners: 4 + seed % 3 }.text())
+  expect_true_steps(Scribble.of_seed(seed, corners: 4 + seed % 3).text())
 }
