@@ -18,15 +18,16 @@ fn region_areas(piece: Piece, lines: Layout) -> List<F64> {
   })
 }
 
-fn expect_room(piece: Piece, outside: Int) {
-  for number, area in region_areas(piece, on_mesh(piece, outside)) {
+fn expect_room(piece: Piece, outside: Int, lines: Layout) {
+  for number, area in region_areas(piece, lines) {
     if number == outside { expect area < 0.0 } else { expect area > 0.01 }
   }
 }
 
 test "any region can be the outside, and the others all get room" (scribble: Scribble, choice: u8) {
   for piece in shadow.pieces(diagram_of(scribble.text())) {
-    expect_room(piece, Int(choice) % piece.regions.size)
+    outside = Int(choice) % piece.regions.size
+    expect_room(piece, outside, on_mesh(piece, outside))
   }
 }
 
@@ -34,9 +35,7 @@ test "posts give every region room, whichever is the outside" (sprout: Sprout, c
   set_time_limit(120s)
   piece = shadow.pieces(diagram_of(sprout.text()))[0]
   outside = Int(choice) % piece.regions.size
-  for number, area in region_areas(piece, in_frame(piece, outside, :posts).0) {
-    if number == outside { expect area < 0.0 } else { expect area > 0.01 }
-  }
+  expect_room(piece, outside, in_frame(piece, outside, :posts).0)
 }
 
 test "a round knot stays on its circle" {
@@ -49,5 +48,6 @@ test "deep nesting doesn't crush the middle" {
   piece = shadow.pieces(
     diagram_of(each(samples.spiral(200), samples.torus(40, 3), samples.torus(2, 50)))
   )[0]
-  expect_room(piece, each(0, piece.regions.size / 2))
+  outside = each(0, piece.regions.size / 2)
+  expect_room(piece, outside, on_mesh(piece, outside))
 }
