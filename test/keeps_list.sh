@@ -2,6 +2,7 @@
 # However a list reaches the program, and whatever --out calls its file, it isn't saved over. Any
 # refusal gives the true reason.
 set -eu
+. "$(dirname "$0")/helpers.sh"
 
 printf '# Hopf link\nA: a c* b d*\nB: c a* d b*\n' > original
 cp original list
@@ -36,10 +37,8 @@ same_text='a file with the same text as the list'
 
 # Runs the way $1 with --out $2, which has to be refused as naming $3.
 expect_refusal() {
-  code=0
-  $1 -o "$2" 2> err || code=$?
+  expect_exit 2 "$1" -o "$2"
   cmp -s "$2" original || { echo "$1 -o $2: the file is lost"; exit 1; }
-  [ "$code" = 2 ] || { echo "$1 -o $2: expected exit code 2, but got $code"; exit 1; }
   [ "$(cat err)" = "knots: --out names $3" ] || { echo "$1 -o $2: $(cat err)"; exit 1; }
 }
 

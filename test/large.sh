@@ -1,6 +1,7 @@
 #!/bin/sh
 # Draws large and deeply nested lists. The program fails unless each picture passes its inspection.
 set -eu
+. "$(dirname "$0")/helpers.sh"
 
 # Prints a Turk's head, which is a braid of $1 ropes woven $2 times around and joined up.
 turks_head() {
@@ -43,15 +44,14 @@ braid() {
 "$PROGRAM" list --pd -o code
 grep -qF 'Loop[999999]]' code
 "$PROGRAM" code --pd --show given | cmp - code
-code=0
-{ cat list; echo 'ring: z'; } | "$PROGRAM" --pd > out 2> err || code=$?
-[ "$code" = 1 ] && [ ! -s out ] || { echo "a millionth number: exit code $code"; exit 1; }
+{ cat list; echo 'ring: z'; } | expect_exit 1 "$PROGRAM" --pd
+cmp /dev/null out
+mv err pd_err
 
 # --bare refuses that list in the same way, and prints the largest code that has no loop.
-code=0
-{ cat list; echo 'ring: z'; } | "$PROGRAM" --bare > out 2> bare_err || code=$?
-[ "$code" = 1 ] && [ ! -s out ] || { echo "a millionth number, bare: exit code $code"; exit 1; }
-cmp bare_err err
+{ cat list; echo 'ring: z'; } | expect_exit 1 "$PROGRAM" --bare
+cmp /dev/null out
+cmp pd_err err
 braid 499999 1 | "$PROGRAM" --bare -o bare
 sed 's/^pd: PD//; s/, Loop\[999999\]//' code | tr -d 'X ' | cmp - bare
 
