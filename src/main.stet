@@ -1,12 +1,12 @@
-// The command line, and all of the program's reading and writing.
+// The command line. It reads the list, and prints or saves what's made of it.
 import cli
-import file_details
 import io
 import system
 import ./diagram { Diagram }
 import ./listing
 import ./mistakes
 import ./numbering
+import ./overwriting
 import ./pd
 import ./pd_writer
 import ./picture
@@ -71,7 +71,7 @@ fn run(options: Options) {
   if given.rings.is_empty() { fail EmptyList {} }
   shadow.refuse_unless_flat(given)
   if options.out?.path() is some(out) {
-    refuse_to_overwrite(out, options.file?.path() else standard_input, input)
+    overwriting.refuse_if_list(out, options.file?.path(), input)
   }
 
   output = output_for(given, list.title, options)
@@ -91,30 +91,6 @@ fn output_for(given: Diagram, title: Text?, options: Options) -> Text {
   if options.bare { pd_writer.write_bare(shown) } else { pd_writer.write(shown, title) }
 }
 
-const standard_input: Path = "/dev/stdin"
-
-// `input` is the list, as it was read from `source`.
-fn refuse_to_overwrite(out: Path, source: Path, input: [u8]) {
-  // A pipe doesn't say which file fed it, so any file with the same text may be the list's.
-  if not is_named_file(source) and holds(out, input) { fail WouldOverwriteSameText {} }
-  if is_ordinary_file(out) and io.is_same_file(source, out) { fail WouldOverwriteList {} }
-}
-
-// After `< file`, the names of standard input are links to an ordinary file, but don't count.
-fn is_named_file(path: Path) -> Bool {
-  is_link = file_details.metadata(path, follow: false)?.kind is some(:link)
-  is_ordinary_file(path) and not (is_link and io.is_same_file(path, standard_input))
-}
-
-fn is_ordinary_file(path: Path) -> Bool { io.stat(path)?.kind is some(:file) }
-
-fn holds(path: Path, contents: [u8]) -> Bool {
-  stat = io.stat(path) else return false
-  stat.kind is :file and stat.size == contents.size and io.read(path) == contents
-}
-
-type WouldOverwriteList {}
-type WouldOverwriteSameText {}
 type EmptyList {}
 type NotText {}
 
@@ -134,8 +110,7 @@ fn main() -> u8 {
         report(1, "a PD code has room for only {pd.highest_strand} strands and loops")
       pd_writer.PlainRing(refusal) => report(1, refusal.message())
       io.Error(e) => report(2, "{e}")
-      WouldOverwriteList(_) => report(2, "--out names the list itself")
-      WouldOverwriteSameText(_) => report(2, "--out names a file with the same text as the list")
+      overwriting.Refusal(refusal) => report(2, refusal.message)
       picture.TooCrowded(_) => report(3, "the list is sound, but no clear picture of it was found")
     }
   }
