@@ -108,7 +108,7 @@ fn main() -> u8 {
       shadow.NotFlat(refusal) => report(1, refusal.message())
       pd_writer.TooManyStrands(_) =>
         report(1, "a PD code has room for only {pd.highest_strand} strands and loops")
-      pd_writer.PlainRing(refusal) => report(1, refusal.message())
+      pd_writer.WouldLoseRing(refusal) => report(1, refusal.message())
       io.Error(e) => report(2, "{e}")
       overwriting.Refusal(refusal) => report(2, refusal.message)
       picture.TooCrowded(_) => report(3, "the list is sound, but no clear picture of it was found")

@@ -39,7 +39,8 @@ fn expect_printed_and_read_back(list: Str) {
 
 fn expect_bare_or_refused(diagram: Diagram, link: Link) {
   if link.walks.find_where(walk => walk.is_empty()) is some(ring) {
-    expect pd_writer.write_bare(diagram) fails pd_writer.PlainRing { ring: named } and named == ring
+    expect pd_writer.write_bare(diagram) fails pd_writer.WouldLoseRing { ring: named }
+      and named == ring
     return
   }
 

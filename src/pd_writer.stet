@@ -7,9 +7,9 @@ import ./shadow { Strand, leads_to }
 pub data TooManyStrands {}
 
 // A bare code has only crossings, so it would lose this ring, which is counted from 0.
-pub data PlainRing { ring: Int }
+pub data WouldLoseRing { ring: Int }
 
-pub fn PlainRing.message(self) -> Text {
+pub fn WouldLoseRing.message(self) -> Text {
   "--bare can't write ring {@ring + 1}, which would have no crossings. --pd alone can"
 }
 
@@ -32,7 +32,7 @@ pub fn write_bare(diagram: Diagram) -> Text {
     every ring in 0..diagram.rings.size { is_crossed(diagram.crossings, ring) }
   }
 
-  claim if fails PlainRing { ring } {
+  claim if fails WouldLoseRing { ring } {
     0 <= ring < diagram.rings.size and not is_crossed(diagram.crossings, ring)
   }
 
@@ -82,7 +82,7 @@ fn refuse_plain_rings(diagram: Diagram) {
     is_met[crossing.under.ring] = true
   }
 
-  if is_met.find(false) is some(ring) { fail PlainRing { ring } }
+  if is_met.find(false) is some(ring) { fail WouldLoseRing { ring } }
 }
 
 spec fn is_crossed(crossings: [Crossing], ring: Int) -> Bool {
