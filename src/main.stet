@@ -12,20 +12,28 @@ import ./pd_writer
 import ./picture
 import ./shadow
 import ./sheet
+import ./showing { Show }
 import ./simplify
 import ./tracing
 
 // Draws a knot or link from a list of its crossings.
 data Options {
-  file: cli.FileOrDash?,      // the crossing list (default: standard input)
-  out: cli.FileOrDash?,       // where to save the result (default: standard output)
-  show: sheet.Show = :steps,  // draw every step of simplifying, or just the first or last
-  labels: Bool,               // name every crossing, and not only those about to be removed
-  pd: Bool,                   // write the last diagram that would be shown as a PD code, and no SVG
-  bare: Bool,                 // like --pd, but write only the crossings, as a list of lists
+  file: cli.FileOrDash?,  // the crossing list (default: standard input)
+  out: cli.FileOrDash?,   // where to save the result (default: standard output)
+  show: Show = :steps,    // draw every step of simplifying, or just the first or last
+  labels: Bool,           // name every crossing, and not only those about to be removed
+  pd: Bool,               // write the last diagram that would be shown as a PD code, and no SVG
+  bare: Bool,             // like --pd, but write only the crossings, as a list of lists
 }
 
 Options is cli.Cli { file as "FILE", out as "-o --out", show as "--show" }
+
+// What a run makes.
+type Product = page | code | bare_code
+
+fn Options.product(self) -> Product {
+  if @bare { :bare_code } else if @pd { :code } else { :page }
+}
 
 // What's drawn or printed is the diagram of the list that was read, and only once it's known to lie
 // flat.
@@ -78,17 +86,17 @@ fn run(options: Options) {
   io.save_or_print(options.out?.path(), add => add(output))
 }
 
-fn output_for(given: Diagram, title: Text?, options: Options) -> Text {
+fn output_for(take given: Diagram, title: Text?, options: Options) -> Text {
+  // The claims go by the flags themselves, so that they judge `product` too.
   claim if options.pd or options.bare { sheet.render never called }
   claim if options.bare and succeeds { pd_writer.write_bare returned result }
 
-  if not options.pd and not options.bare {
-    settings = sheet.Settings { title, show: options.show, label_all: options.labels }
-    return sheet.render(given, settings)
+  match options.product() {
+    :page =>
+      sheet.render(given, sheet.Settings { title, show: options.show, label_all: options.labels })
+    :code => pd_writer.write(options.show.last_diagram(given), title)
+    :bare_code => pd_writer.write_bare(options.show.last_diagram(given))
   }
-
-  shown = if options.show is :given { given } else { simplify.last_diagram(given) }
-  if options.bare { pd_writer.write_bare(shown) } else { pd_writer.write(shown, title) }
 }
 
 type EmptyList {}

@@ -5,6 +5,7 @@ import ./list_comparer
 import ./crossing_finder { Picture }
 import ./samples { Scribble, Sprout, diagram_of }
 import ./sheet { Settings }
+import ./showing { Show }
 import ./svg_parser { Bounds, Mark, Page, Panel, Point }
 
 const least_paper = 2.0
@@ -214,7 +215,7 @@ test "the page of each example is sound" {
 
 test "a page with separate pieces and many rings is sound, whatever it shows" {
   list = "{samples.solomon}x x* y y\n" + List.filled_by(8, i => "ring: r{i}\n").join("")
-  expect_sound_page(list, Settings { show: each(sheet.Show.all), label_all: true })
+  expect_sound_page(list, Settings { show: each(Show.all), label_all: true })
 }
 
 fn with_names(list: Str, suffix: Str) -> Text {

@@ -7,10 +7,9 @@ import ./labels
 import ./linking
 import ./picture
 import ./poses { Pose }
+import ./showing { Show }
 import ./simplify { Stage, Twist }
 import ./typesetting { Block, column, rows, text_block }
-
-pub type Show = steps | given | simplified
 
 pub data Settings { title: Text? = none, show: Show = :steps, label_all: Bool = false }
 
@@ -21,17 +20,9 @@ const least_report_width = 640.0
 pub fn render(given: Diagram, settings: Settings) -> Text {
   var blocks = List<Block>()
   if settings.title is some(title) { blocks.push(text_block(title, :title)) }
-  pictures = panels(stages_to_show(given, settings.show), settings)
+  pictures = panels(settings.show.stages(given), settings)
   blocks += [pictures, linking.report(given, max(pictures.size.x, least_report_width))]
   document(settings.title else "Knot diagram", column(blocks, 24.0))
-}
-
-fn stages_to_show(given: Diagram, show: Show) -> List<Stage> {
-  match show {
-    :steps => simplify.stages(given)
-    :given => [Stage { diagram: given }]
-    :simplified => [Stage { diagram: simplify.last_diagram(given) }]
-  }
 }
 
 fn panels(stages: [Stage], settings: Settings) -> Block {
