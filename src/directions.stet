@@ -1,16 +1,16 @@
-// Decides which way each ring runs, by the end at which following it starts.
+// Decides which way each ring runs, by the mention (see pairing.stet) at which following it starts.
 import ./listing { Listing }
 import ./mistakes { BadLine }
-import ./pairing { are_partners, end_count }
+import ./pairing { are_partners, mention_count }
 import ./routes { Routes, across, is_closed, is_entered, is_index, is_used, opposite }
 
-// `inward` has the ends by which the ropes run into their crossings. A rope leaves by the opposite
-// end, a strand runs in at just one of its ends, and each lower rope runs the way that's listed.
+// `inward` has the mentions by which the ropes run into their crossings. A rope leaves by the
+// opposite one, a strand runs in at just one of its two, and each lower rope runs as it's listed.
 spec fn suits_underpasses(inward: Set<Int>, list: Listing) -> Bool {
   (every i, entry in list.entries { inward.has(4 * i + 1 - entry.top) })
-    and every end in 0..end_count(list) {
-      inward.has(end) != inward.has(across(end)) and every other in 0..end_count(list) {
-        if are_partners(list, end, other) { inward.has(end) != inward.has(other) }
+    and every mention in 0..mention_count(list) {
+      inward.has(mention) != inward.has(across(mention)) and every other in 0..mention_count(list) {
+        if are_partners(list, mention, other) { inward.has(mention) != inward.has(other) }
       }
     }
 }
@@ -20,44 +20,45 @@ pub spec fn underpasses_disagree(list: Listing) -> Bool {
     and every inward: Set<Int> { not suits_underpasses(inward, list) }
 }
 
-// The end by which a code says that the lower rope comes in to this crossing.
+// The mention by which a code says that the lower rope comes in to this crossing.
 fn under_entrance(list: Listing, crossing: Int) -> Int {
   4 * crossing + 1 - list.entries[crossing].top
 }
 
-// Returns every end, in order of preference. Each ring runs into the first of its own.
+// Returns every mention, in order of preference. Each ring runs into the first of its own.
 //
 // In crossing lines, that's where the ring is first mentioned. In a code it's an underpass, or for
 // a ring that has none, where its lowest strand is first mentioned. A braid is read as a code.
 fn starts(list: Listing) -> List<Int> {
-  claim every start in result { 0 <= start < end_count(list) }
-  claim every end in 0..end_count(list) { result.has(end) }
+  claim every start in result { 0 <= start < mention_count(list) }
+  claim every mention in 0..mention_count(list) { result.has(mention) }
   claim begins_with_underpasses(result, list)
 
-  ends = List<Int>.filled_by(4 * list.entries.size, end => end)
-  if list.notation is :crossing_lines { return ends }
-  numbers = ends.map(
-    end => list.numbers.get(list.entries[end / 4].ends[end % 4]) else panic("it has a number")
+  mentions = List<Int>.filled_by(4 * list.entries.size, mention => mention)
+  if list.notation is :crossing_lines { return mentions }
+  numbers = mentions.map(
+    mention => list.numbers.get(list.entries[mention / 4].ends[mention % 4])
+      else panic("it has a number")
   )
   List<Int>.filled_by(list.entries.size, crossing => under_entrance(list, crossing))
-    + ends.sorted_by(end => numbers[end])
+    + mentions.sorted_by(mention => numbers[mention])
 }
 
-spec fn begins_with_underpasses(ends: [Int], list: Listing) -> Bool {
+spec fn begins_with_underpasses(mentions: [Int], list: Listing) -> Bool {
   list.notation is :crossing_lines
-    or every i, entry in list.entries { ends.get(i) == 4 * i + 1 - entry.top }
+    or every i, entry in list.entries { mentions.get(i) == 4 * i + 1 - entry.top }
 }
 
 // Follows the rings, each in its direction.
 pub fn follow(list: Listing, others: [Int]) -> Routes {
-  proved require others.size == end_count(list)
-  proved require every end, other in others { are_partners(list, end, other) }
+  proved require others.size == mention_count(list)
+  proved require every mention, other in others { are_partners(list, mention, other) }
   claim if fails { underpasses_disagree(list) }
   claim if succeeds {
     result.entered.size == others.size
       and is_index(result.entered, result.routes)
       and (every route in result.routes { is_closed(route, others) })
-      and every end in 0..others.size { is_used(result.entered, end) }
+      and every mention in 0..others.size { is_used(result.entered, mention) }
   }
 
   claim if succeeds and list.notation is not :crossing_lines {
@@ -83,8 +84,8 @@ pub fn follow(list: Listing, others: [Int]) -> Routes {
 
 // A route that begins inward goes on that way.
 proof fn runs_inward(inward: Set<Int>, list: Listing, others: [Int], route: [Int], position: Int) {
-  require others.size == end_count(list)
-  require every end, other in others { are_partners(list, end, other) }
+  require others.size == mention_count(list)
+  require every mention, other in others { are_partners(list, mention, other) }
   require is_closed(route, others) and 0 <= position < route.size
   claim if suits_underpasses(inward, list) and inward.has(route[0]) { inward.has(route[position]) }
 

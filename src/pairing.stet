@@ -1,100 +1,110 @@
-// Finds the two ends of each strand. Ends are numbered in the order that they're listed.
+// Finds the two mentions of each strand.
+//
+// A mention is a strand's end as the list gives it. Those of crossing number c are 4c to 4c + 3,
+// starting wherever its line does. That isn't how shadow.stet numbers ends, which is from the
+// underpass. So only its numbers are called ends, and no mention goes further than tracing.stet.
 import ./listing { Listing }
 import ./mistakes { BadLine }
 
-pub spec fn end_count(list: Listing) -> Int { 4 * list.entries.size }
+pub spec fn mention_count(list: Listing) -> Int { 4 * list.entries.size }
 
-pub spec fn strand_at(list: Listing, end: Int) -> [u8] {
-  if 0 <= end < end_count(list) { list.entries[end / 4].ends[end % 4].bytes } else { [] }
+pub spec fn strand_at(list: Listing, mention: Int) -> [u8] {
+  if 0 <= mention < mention_count(list) {
+    list.entries[mention / 4].ends[mention % 4].bytes
+  } else {
+    []
+  }
 }
 
-// These are the two ends of one strand, and it has no third.
+// These are the two mentions of one strand, and it has no third.
 pub spec fn are_partners(list: Listing, one: Int, other: Int) -> Bool {
-  0 <= one < end_count(list)
-    and 0 <= other < end_count(list)
+  0 <= one < mention_count(list)
+    and 0 <= other < mention_count(list)
     and one != other
-    and every end in 0..end_count(list) {
-      (strand_at(list, end) == strand_at(list, one)) == (end == one or end == other)
+    and every mention in 0..mention_count(list) {
+      (strand_at(list, mention) == strand_at(list, one)) == (mention == one or mention == other)
     }
 }
 
 pub spec fn has_two_ends_each(list: Listing) -> Bool {
-  every end in 0..end_count(list) {
-    any other in 0..end_count(list) { are_partners(list, end, other) }
+  every mention in 0..mention_count(list) {
+    any other in 0..mention_count(list) { are_partners(list, mention, other) }
   }
 }
 
 pub spec fn plain_rings_are_apart(list: Listing) -> Bool {
   every i, ring in list.plain_rings {
-    (every end in 0..end_count(list) { strand_at(list, end) != ring.strand.bytes })
+    (every mention in 0..mention_count(list) { strand_at(list, mention) != ring.strand.bytes })
       and every j in 0..i { list.plain_rings[j].strand != ring.strand }
   }
 }
 
-// Returns the other end of each end's strand.
-pub fn other_ends(list: Listing) -> List<Int> {
+// Returns the other mention of each mention's strand.
+pub fn other_mentions(list: Listing) -> List<Int> {
   claim succeeds == (has_two_ends_each(list) and plain_rings_are_apart(list))
-  claim if succeeds { result.size == end_count(list) }
+  claim if succeeds { result.size == mention_count(list) }
   claim if succeeds {
-    every end, other in result { are_partners(list, end, other) }
+    every mention, other in result { are_partners(list, mention, other) }
   }
 
-  ends_of = ends_by_strand(list)
-  refuse_taken_names(list, ends_of)
+  mentions_of = mentions_by_strand(list)
+  refuse_taken_names(list, mentions_of)
   var others = List<Int>()
-  for end in 0..4 * list.entries.size {
-    invariant others.size == end
+  for mention in 0..4 * list.entries.size {
+    invariant others.size == mention
     invariant every done, other in others { are_partners(list, done, other) }
 
-    entry = list.entries[end / 4]
-    strand = entry.ends[end % 4]
-    prove strand.bytes == strand_at(list, end)
-    some([first, second]) = ends_of.get(strand)
+    entry = list.entries[mention / 4]
+    strand = entry.ends[mention % 4]
+    prove strand.bytes == strand_at(list, mention)
+    some([first, second]) = mentions_of.get(strand)
       else fail BadLine { line: entry.line, mistake: :loose_end(strand) }
-    others.push(if first == end { second } else { first })
+    others.push(if first == mention { second } else { first })
   }
 
   others
 }
 
-// The map has each of the first `count` ends under its strand's name, and nothing else.
-spec fn has_ends(ends_of: Map<Text, List<Int>>, list: Listing, count: Int) -> Bool {
-  (every end in 0..count {
-    ends_of.get(list.entries[end / 4].ends[end % 4]) is some(ends)
-      and 1 <= ends.size <= 2
-      and (ends[0] == end or ends[ends.size - 1] == end)
+// The map has each of the first `count` mentions under its strand's name, and nothing else.
+spec fn has_mentions(mentions_of: Map<Text, List<Int>>, list: Listing, count: Int) -> Bool {
+  (every mention in 0..count {
+    mentions_of.get(list.entries[mention / 4].ends[mention % 4]) is some(mentions)
+      and 1 <= mentions.size <= 2
+      and (mentions[0] == mention or mentions[mentions.size - 1] == mention)
   })
-    and every strand, ends in ends_of {
-      1 <= ends.size <= 2
-        and (ends.size == 1 or ends[0] != ends[1])
-        and every end in ends { 0 <= end < count and strand_at(list, end) == strand.bytes }
+    and every strand, mentions in mentions_of {
+      1 <= mentions.size <= 2
+        and (mentions.size == 1 or mentions[0] != mentions[1])
+        and every mention in mentions {
+          0 <= mention < count and strand_at(list, mention) == strand.bytes
+        }
     }
 }
 
-fn ends_by_strand(list: Listing) -> Map<Text, List<Int>> {
-  claim if succeeds { has_ends(result, list, end_count(list)) }
+fn mentions_by_strand(list: Listing) -> Map<Text, List<Int>> {
+  claim if succeeds { has_mentions(result, list, mention_count(list)) }
   claim if fails { not has_two_ends_each(list) }
 
-  var ends_of = Map<Text, List<Int>>()
-  for end in 0..4 * list.entries.size {
-    invariant has_ends(ends_of, list, end)
+  var mentions_of = Map<Text, List<Int>>()
+  for mention in 0..4 * list.entries.size {
+    invariant has_mentions(mentions_of, list, mention)
 
-    entry = list.entries[end / 4]
-    strand = entry.ends[end % 4]
-    prove strand.bytes == strand_at(list, end)
-    edit ends = ends_of.get_or_insert(strand, [])
-    if ends.size == 2 {
+    entry = list.entries[mention / 4]
+    strand = entry.ends[mention % 4]
+    prove strand.bytes == strand_at(list, mention)
+    edit mentions = mentions_of.get_or_insert(strand, [])
+    if mentions.size == 2 {
       fail BadLine { line: entry.line, mistake: :overused_strand(strand) }
     }
 
-    ends.push(end)
+    mentions.push(mention)
   }
 
-  ends_of
+  mentions_of
 }
 
-fn refuse_taken_names(list: Listing, ends_of: Map<Text, List<Int>>) {
-  proved require has_ends(ends_of, list, end_count(list))
+fn refuse_taken_names(list: Listing, mentions_of: Map<Text, List<Int>>) {
+  proved require has_mentions(mentions_of, list, mention_count(list))
   claim succeeds == plain_rings_are_apart(list)
 
   var plain = Set<Text>()
@@ -105,11 +115,11 @@ fn refuse_taken_names(list: Listing, ends_of: Map<Text, List<Int>>) {
 
     invariant every j in 0..at { plain.has(list.plain_rings[j].strand) }
 
-    prove if ends_of.get(ring.strand) is some(ends) {
-      0 <= ends[0] < end_count(list) and strand_at(list, ends[0]) == ring.strand.bytes
+    prove if mentions_of.get(ring.strand) is some(mentions) {
+      0 <= mentions[0] < mention_count(list) and strand_at(list, mentions[0]) == ring.strand.bytes
     }
 
-    if ends_of.has(ring.strand) or plain.has(ring.strand) {
+    if mentions_of.has(ring.strand) or plain.has(ring.strand) {
       fail BadLine { line: ring.line, mistake: :ring_name_taken(ring.strand) }
     }
 

@@ -1,23 +1,23 @@
-// Follows paired ends around into closed routes. Ends are numbered four to a crossing, and a route
-// leaves each crossing by the end opposite the one that it came in by.
+// Follows paired mentions (see pairing.stet) around into closed routes. There are four to a
+// crossing, and a route leaves each crossing by the one opposite the one that it came in by.
 import ./diagram { Pass }
 
-// `routes` has the ends by which each ring enters its crossings, in order. `entered` is its index.
+// `routes` has the mentions by which each ring enters crossings, in order. `entered` is its index.
 pub data Routes { routes: List<List<Int>>, entered: List<Pass?> }
 
-pub fn opposite(end: Int) -> Int {
-  claim result == across(end)
+pub fn opposite(mention: Int) -> Int {
+  claim result == across(mention)
 
-  if end % 4 < 2 { end + 2 } else { end - 2 }
+  if mention % 4 < 2 { mention + 2 } else { mention - 2 }
 }
 
-pub spec fn across(end: Int) -> Int {
-  if end % 4 < 2 { end + 2 } else { end - 2 }
+pub spec fn across(mention: Int) -> Int {
+  if mention % 4 < 2 { mention + 2 } else { mention - 2 }
 }
 
 pub spec fn is_pairing(others: [Int]) -> Bool {
-  others.size % 4 == 0 and every end, other in others {
-    0 <= other < others.size and other != end and others[other] == end
+  others.size % 4 == 0 and every mention, other in others {
+    0 <= other < others.size and other != mention and others[other] == mention
   }
 }
 
@@ -35,39 +35,39 @@ spec fn is_path(route: [Int], others: [Int]) -> Bool {
 // The routes and the index agree, and no rope is followed through a crossing both ways.
 pub spec fn is_index(entered: [Pass?], routes: [List<Int>]) -> Bool {
   (every ring, route in routes {
-    every position, end in route {
-      0 <= end < entered.size
-        and entered[end] is some(pass)
+    every position, mention in route {
+      0 <= mention < entered.size
+        and entered[mention] is some(pass)
         and pass.ring == ring
         and pass.position == position
     }
   })
-    and every end in 0..entered.size {
-      if entered[end] is some(pass) {
+    and every mention in 0..entered.size {
+      if entered[mention] is some(pass) {
         pass.ring < routes.size
           and pass.position < routes[pass.ring].size
-          and routes[pass.ring][pass.position] == end
-          and not is_entered(entered, across(end))
+          and routes[pass.ring][pass.position] == mention
+          and not is_entered(entered, across(mention))
       }
     }
 }
 
-pub spec fn is_entered(entered: [Pass?], end: Int) -> Bool {
-  0 <= end < entered.size and entered[end] is not none
+pub spec fn is_entered(entered: [Pass?], mention: Int) -> Bool {
+  0 <= mention < entered.size and entered[mention] is not none
 }
 
-pub spec fn is_used(entered: [Pass?], end: Int) -> Bool {
-  is_entered(entered, end) or is_entered(entered, across(end))
+pub spec fn is_used(entered: [Pass?], mention: Int) -> Bool {
+  is_entered(entered, mention) or is_entered(entered, across(mention))
 }
 
 // Each route starts at the first of `starts` that no earlier one has used.
 pub fn follow(others: [Int], starts: [Int]) -> Routes {
   proved require is_pairing(others)
   proved require every start in starts { 0 <= start < others.size }
-  proved require every end in 0..others.size { starts.has(end) }
+  proved require every mention in 0..others.size { starts.has(mention) }
   claim result.entered.size == others.size and is_index(result.entered, result.routes)
   claim every route in result.routes { is_closed(route, others) }
-  claim every end in 0..others.size { is_used(result.entered, end) }
+  claim every mention in 0..others.size { is_used(result.entered, mention) }
   claim every i in 0..starts.size { is_started_by(result.entered, result.routes, starts, i) }
 
   var routes = List<List<Int>>(), entered = List<Pass?>.filled(others.size, none)
@@ -80,9 +80,10 @@ pub fn follow(others: [Int], starts: [Int]) -> Routes {
       spec before = entered
       route = follow_ring(others, start, routes.size, edit entered)
       routes.push(route)
-      prove every end in 0..entered.size {
-        if is_used(before, end) {
-          entered[end] == before[end] and entered[across(end)] == before[across(end)]
+      prove every mention in 0..entered.size {
+        if is_used(before, mention) {
+          entered[mention] == before[mention]
+            and entered[across(mention)] == before[across(mention)]
         }
       }
     }
@@ -102,25 +103,27 @@ pub spec fn is_started_by(entered: [Pass?], routes: [List<Int>], starts: [Int], 
 }
 
 spec fn has_whole_strands(entered: [Pass?], others: [Int]) -> Bool {
-  every end, other in others {
-    if is_used(entered, end) { is_used(entered, other) }
+  every mention, other in others {
+    if is_used(entered, mention) { is_used(entered, other) }
   }
 }
 
-// `after` is `before` with just the route's ends added, as the passes of this ring.
+// `after` is `before` with just the route's mentions added, as the passes of this ring.
 spec fn adds_route(after: [Pass?], before: [Pass?], route: [Int], ring: Int) -> Bool {
   after.size == before.size
-    and (every position, end in route {
-      0 <= end < after.size
-        and after[end] is some(pass)
+    and (every position, mention in route {
+      0 <= mention < after.size
+        and after[mention] is some(pass)
         and pass.ring == ring
         and pass.position == position
-        and not is_used(before, end)
-        and not is_entered(after, across(end))
+        and not is_used(before, mention)
+        and not is_entered(after, across(mention))
     })
-    and every end in 0..after.size {
-      after[end] == before[end]
-        or after[end] is some(pass) and pass.position < route.size and route[pass.position] == end
+    and every mention in 0..after.size {
+      after[mention] == before[mention]
+        or after[mention] is some(pass)
+          and pass.position < route.size
+          and route[pass.position] == mention
     }
 }
 
@@ -131,26 +134,26 @@ fn follow_ring(others: [Int], start: Size, ring: Size, edit entered: List<Pass?>
   claim adds_route(entered, old entered, result, ring)
   claim has_whole_strands(entered, others)
 
-  var route = List<Int>(), end: Int = start
+  var route = List<Int>(), mention: Int = start
   loop {
-    invariant 0 <= end < others.size and not is_used(entered, end)
+    invariant 0 <= mention < others.size and not is_used(entered, mention)
     invariant adds_route(entered, old entered, route, ring)
     invariant if route.size == 0 {
-      end == start
+      mention == start
     } else {
-      route[0] == start and others.get(across(route[route.size - 1])) == end
+      route[0] == start and others.get(across(route[route.size - 1])) == mention
     }
 
     // Only the strands at the two tips of the route are half followed.
     invariant every one, other in others {
-      if is_used(entered, one) and one != start and other != end {
+      if is_used(entered, one) and one != start and other != mention {
         is_used(entered, other) and other != start
       }
     }
 
-    entered[end] = Pass { ring, position: route.size }
-    route.push(end)
-    end = others[opposite(end)]
-    if end == start { return route }
+    entered[mention] = Pass { ring, position: route.size }
+    route.push(mention)
+    mention = others[opposite(mention)]
+    if mention == start { return route }
   }
 }

@@ -1,7 +1,8 @@
 // The shadow that a diagram casts on the page: how its strand ends join, and the regions between.
 //
 // The ends of crossing number c are numbered 4c to 4c + 3, counterclockwise from the one by which
-// the lower rope comes in. So the odd ends are on top.
+// the lower rope comes in. So the odd ends are on top. These aren't pairing.stet's mentions, which
+// start wherever the crossing's line does.
 part proofs/shadow
 
 import ./cycles

@@ -1,4 +1,5 @@
-// Follows a list's strands from crossing to crossing, to find its rings.
+// Follows a list's strands from crossing to crossing, to find its rings. This is where the list's
+// mentions (see pairing.stet) become a diagram's passes.
 import ./diagram { Crossing, Diagram, Hand, Pass, Ring, follows, has_pass }
 import ./directions
 import ./listing { Entry, Listing }
@@ -17,22 +18,22 @@ pub fn trace_rings(list: Listing) -> Diagram {
     runs_as_listed(result.rings, result.crossings, list)
   }
 
-  others = pairing.other_ends(list)
+  others = pairing.other_mentions(list)
   traced = directions.follow(list, others)
   var rings = traced.routes.map(route => ring_along(list, route))
   rings.append(list.plain_rings.map(ring => Ring { strands: [ring.strand] }))
-  prove every end in 0..others.size {
-    if traced.entered[end] is some(pass) {
-      runs_through(rings, pass, strand_at(list, end), strand_at(list, across(end)))
+  prove every mention in 0..others.size {
+    if traced.entered[mention] is some(pass) {
+      runs_through(rings, pass, strand_at(list, mention), strand_at(list, across(mention)))
     }
   }
 
   crossings = crossings_of(list, traced.entered)
   prove every ring, route in traced.routes {
-    every position, end in route { has_pass(crossings, ring, position) }
+    every position, mention in route { has_pass(crossings, ring, position) }
   } by {
-    prove traced.entered[end] == crossings[end / 4].over
-      or traced.entered[end] == crossings[end / 4].under
+    prove traced.entered[mention] == crossings[mention / 4].over
+      or traced.entered[mention] == crossings[mention / 4].under
   }
 
   Diagram(rings, crossings)
@@ -117,21 +118,21 @@ pub proof fn next_pass_is_on_the_same_strand(list: Listing, from: Pass, to: Pass
 }
 
 fn ring_along(list: Listing, route: [Int]) -> Ring {
-  Ring { strands: route.map(end => list.entries[end / 4].ends[opposite(end) % 4]) }
+  Ring { strands: route.map(mention => list.entries[mention / 4].ends[opposite(mention) % 4]) }
 }
 
 fn crossings_of(list: Listing, entered: [Pass?]) -> List<Crossing> {
   List.filled_by(list.entries.size, i => {
     entry = list.entries[i]
-    (over_end, over) = entrance(entered, 4 * i + entry.top)
-    (under_end, under) = entrance(entered, 4 * i + 1 - entry.top)
-    hand: Hand = if under_end % 4 == (over_end + 1) % 4 { :right } else { :left }
+    (over_mention, over) = entrance(entered, 4 * i + entry.top)
+    (under_mention, under) = entrance(entered, 4 * i + 1 - entry.top)
+    hand: Hand = if under_mention % 4 == (over_mention + 1) % 4 { :right } else { :left }
     Crossing { name: entry.name, over, under, hand }
   })
 }
 
-// Which of this end and its opposite the rope comes in by, and its pass there.
-fn entrance(entered: [Pass?], end: Int) -> (Int, Pass) {
-  if entered[end] is some(pass) { return (end, pass) }
-  (opposite(end), entered[opposite(end)] else panic("every end has been traced"))
+// Which of this mention and its opposite the rope comes in by, and its pass there.
+fn entrance(entered: [Pass?], mention: Int) -> (Int, Pass) {
+  if entered[mention] is some(pass) { return (mention, pass) }
+  (opposite(mention), entered[opposite(mention)] else panic("every mention has been traced"))
 }
