@@ -16,8 +16,7 @@ spec fn suits_underpasses(inward: Set<Int>, list: Listing) -> Bool {
 }
 
 pub spec fn underpasses_disagree(list: Listing) -> Bool {
-  list.notation is not :crossing_lines
-    and every inward: Set<Int> { not suits_underpasses(inward, list) }
+  list.notation.sets_directions and every inward: Set<Int> { not suits_underpasses(inward, list) }
 }
 
 // The mention by which a code says that the lower rope comes in to this crossing.
@@ -35,7 +34,7 @@ fn starts(list: Listing) -> List<Int> {
   claim begins_with_underpasses(result, list)
 
   mentions = List<Int>.filled_by(4 * list.entries.size, mention => mention)
-  if list.notation is :crossing_lines { return mentions }
+  if not list.notation.sets_directions { return mentions }
   numbers = mentions.map(
     mention => list.numbers.get(list.entries[mention / 4].ends[mention % 4])
       else panic("it has a number")
@@ -45,7 +44,7 @@ fn starts(list: Listing) -> List<Int> {
 }
 
 spec fn begins_with_underpasses(mentions: [Int], list: Listing) -> Bool {
-  list.notation is :crossing_lines
+  not list.notation.sets_directions
     or every i, entry in list.entries { mentions.get(i) == 4 * i + 1 - entry.top }
 }
 
@@ -61,13 +60,13 @@ pub fn follow(list: Listing, others: [Int]) -> Routes {
       and every mention in 0..others.size { is_used(result.entered, mention) }
   }
 
-  claim if succeeds and list.notation is not :crossing_lines {
+  claim if succeeds and list.notation.sets_directions {
     every i, entry in list.entries { is_entered(result.entered, 4 * i + 1 - entry.top) }
   }
 
   // A ring starts at its first underpass, so any that it goes through backward disagrees with that.
   traced = routes.follow(others, starts(list))
-  if list.notation is :crossing_lines { return traced }
+  if not list.notation.sets_directions { return traced }
   for crossing, entry in list.entries {
     if traced.entered[opposite(under_entrance(list, crossing))] is some(pass) {
       prove every inward: Set<Int> { not suits_underpasses(inward, list) } by {

@@ -10,7 +10,20 @@ pub data Entry { line: Int, name: Text, ends: List<Text>, top: Int }
 
 pub data PlainRing { line: Int, strand: Text }
 
-pub type Notation = crossing_lines | code | braid
+// Whether a list says which way its rings run, by its underpasses, and which order they come in, by
+// its strands' numbers. If it doesn't, that goes by where each ring is first mentioned.
+pub table Notation | sets_directions: Bool | sets_ring_order: Bool {
+  crossing_lines   | false                 | false
+  code             | true                  | true
+  braid            | true                  | true
+}
+
+// The claims on directions and ring order go by those columns, so this keeps them covering every
+// code and braid.
+claim every notation: Notation {
+  is_code_or_braid = notation is :code | :braid
+  notation.sets_directions == is_code_or_braid and notation.sets_ring_order == is_code_or_braid
+}
 
 pub data Listing {
   notation: Notation = :crossing_lines,

@@ -4,10 +4,10 @@ import ./listing { Listing }
 
 // Rings with no numbered strand come last, in the order that they were traced.
 pub fn number_rings(list: Listing, traced: Diagram) -> Diagram {
-  claim if list.notation is :crossing_lines { result == traced }
-  claim list.notation is :crossing_lines or is_reordered(result, traced, ring_order(list, traced))
+  claim if not list.notation.sets_ring_order { result == traced }
+  claim if list.notation.sets_ring_order { is_reordered(result, traced, ring_order(list, traced)) }
 
-  if list.notation is :crossing_lines { return traced }
+  if not list.notation.sets_ring_order { return traced }
   order = ring_order(list, traced)
   var numbers = List<Size>.filled(order.size, 0)
   for number, ring in order {

@@ -14,7 +14,7 @@ pub fn trace_rings(list: Listing) -> Diagram {
 
   claim if succeeds { has_listed_crossings(result.rings, result.crossings, list) }
   claim if succeeds { has_listed_rings(result.rings, result.crossings, list) }
-  claim if succeeds and list.notation is not :crossing_lines {
+  claim if succeeds and list.notation.sets_directions {
     runs_as_listed(result.rings, result.crossings, list)
   }
 
