@@ -10,7 +10,6 @@ import ./diagram { Crossing, Diagram, Pass, follows, lies_between, passes_differ
 import ./grouping
 
 pub fn crossing_at(end: Int) -> Int { end / 4 }
-pub fn is_on_top(end: Int) -> Bool { end % 2 == 1 }
 
 // The end that lies `quarters` quarter turns counterclockwise around the same crossing.
 pub fn turned(end: Int, quarters: Int) -> Int { end - end % 4 + (end + quarters) % 4 }

@@ -24,6 +24,8 @@ test "leaves real knots and links alone" {
   expect crossing_counts(text).size == 1
 }
 
+fn is_on_top(end: Int) -> Bool { end % 2 == 1 }
+
 test "each step removes just its twists and stays flat, until none is left" (scribble: Scribble) {
   all = stages(diagram_of(scribble.text()))
   for i in 1..all.size {
@@ -35,7 +37,7 @@ test "each step removes just its twists and stays flat, until none is left" (scr
   for piece in shadow.pieces(all[all.size - 1].diagram) {
     for region in piece.regions {
       expect region.ends.size > 1
-      if region.ends is [a, b] { expect shadow.is_on_top(a) == shadow.is_on_top(b) }
+      if region.ends is [a, b] { expect is_on_top(a) == is_on_top(b) }
     }
   }
 }
