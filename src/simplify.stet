@@ -1,4 +1,7 @@
 // Removes kinks and needless pairs of crossings, which are Reidemeister's first and second moves.
+//
+// What users rely on is in the claims of `stages` and `last_diagram`, whose terms are defined just
+// below them and in moves.stet. The other functions' claims only serve to prove those.
 part proofs/simplify
 
 import ./diagram { Crossing, Diagram, follows, handedness, passes_differ }
@@ -20,20 +23,13 @@ pub data Stage { diagram: Diagram, twists: List<Twist> = [] }
 
 // Returns every stage, from the diagram as given to one with no twists left.
 pub fn stages(given: Diagram) -> List<Stage> {
-  claim result.size > 0 and result[0].diagram == given
-  claim every stage in result { stage.diagram.rings == given.rings }
-  claim every stage in result { links_alike(stage.diagram, given) }
-  claim every stage in result {
-    every a: Int {
-      every b: Int {
-        stage.diagram.linking_number(a, b) == given.linking_number(a, b)
-      }
-    }
-  }
-
+  // The link stays the same, and so does each crossing that's left.
+  claim every stage in result { has_same_rings_and_links(stage.diagram, given) }
   claim every stage in result { has_no_new_crossings(stage.diagram, given) }
 
-  // Each step takes out real kinks and needless pairs, and nothing else.
+  // Starting from the given diagram, each step takes out real kinks and needless pairs, and nothing
+  // else.
+  claim result.size > 0 and result[0].diagram == given
   claim every stage in result { are_moves(stage.twists, stage.diagram) }
   claim every i in 1..result.size {
     lacks_just(result[i].diagram, result[i - 1].diagram, result[i - 1].twists)
@@ -44,9 +40,8 @@ pub fn stages(given: Diagram) -> List<Stage> {
   claim every i, stage in result { stage.twists.is_empty() == (i == result.size - 1) }
   claim has_no_move(result[result.size - 1].diagram.crossings)
 
-  // Each stage depends only on the one before, which lets `last_diagram` retrace them.
-  claim every stage in result { stage.twists == find_twists(stage.diagram) }
-  claim every i in 1..result.size { result[i].diagram == next_diagram(result[i - 1].diagram) }
+  // This one only serves the proof of `last_diagram`.
+  claim can_be_retraced(result)
 
   var done = List<Stage>(), current = given
   loop {
@@ -59,10 +54,11 @@ pub fn stages(given: Diagram) -> List<Stage> {
 
 // The last of the stages, without the memory that keeping thousands of earlier ones would take.
 pub fn last_diagram(given: Diagram) -> Diagram {
-  claim result.rings == given.rings
-  claim links_alike(result, given) and has_no_new_crossings(result, given)
-  claim has_no_move(result.crossings)
   claim if stages(given) returns all { all[all.size - 1].diagram == result }
+
+  // These hold even for a diagram whose stages are too many to keep.
+  claim has_same_rings_and_links(result, given) and has_no_new_crossings(result, given)
+  claim has_no_move(result.crossings)
 
   spec var step = 0
   var current = given
@@ -76,14 +72,9 @@ pub fn last_diagram(given: Diagram) -> Diagram {
   }
 }
 
-spec fn next_diagram(diagram: Diagram) -> Diagram {
-  var next = diagram
-  untwist_all(edit next, find_twists(diagram))
-  next
-}
-
-spec fn links_alike(one: Diagram, other: Diagram) -> Bool {
-  every a: Int {
+// The rings are the same, and so is each pair's linking number, which is half of its handedness.
+spec fn has_same_rings_and_links(one: Diagram, other: Diagram) -> Bool {
+  one.rings == other.rings and every a: Int {
     every b: Int {
       handedness(one.crossings, a, b) == handedness(other.crossings, a, b)
     }
@@ -182,8 +173,7 @@ fn corners_of(piece: Piece, region: Region) -> List<Crossing> {
 fn untwist_all(edit diagram: Diagram, twists: [Twist]) {
   proved require are_moves(twists, diagram)
   claim lacks_just(diagram, old diagram, twists)
-  claim diagram.rings == old diagram.rings
-  claim links_alike(diagram, old diagram) and has_no_new_crossings(diagram, old diagram)
+  claim has_same_rings_and_links(diagram, old diagram)
 
   for at, twist in twists {
     invariant lacks_just(diagram, old diagram, twists[..at])
@@ -200,8 +190,7 @@ fn untwist(edit diagram: Diagram, twist: Twist) {
       == ((old diagram).crossings.has(crossing) and not twist.corners.has(crossing))
   }
 
-  claim diagram.rings == old diagram.rings
-  claim links_alike(diagram, old diagram) and has_no_new_crossings(diagram, old diagram)
+  claim has_same_rings_and_links(diagram, old diagram)
 
   diagram.remove(twist.corners[0])
   if twist.corners is [_, second] { diagram.remove(second) }

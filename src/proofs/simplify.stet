@@ -1,5 +1,18 @@
-// Why the regions with one or two corners are just the kinks and needless pairs.
+// Why `last_diagram` ends where `stages` does, and why the regions with one or two corners are just
+// the kinks and needless pairs.
 part of simplify
+
+// Each stage depends only on the one before.
+spec fn can_be_retraced(all: [Stage]) -> Bool {
+  (every stage in all { stage.twists == find_twists(stage.diagram) })
+    and every i in 1..all.size { all[i].diagram == next_diagram(all[i - 1].diagram) }
+}
+
+spec fn next_diagram(diagram: Diagram) -> Diagram {
+  var next = diagram
+  untwist_all(edit next, find_twists(diagram))
+  next
+}
 
 spec fn are_corners(corners: [Crossing], region: Region, crossings: [Crossing]) -> Bool {
   corners.size == region.ends.size and every i, end in region.ends {
