@@ -53,17 +53,18 @@ pub fn stages(given: Diagram) -> List<Stage> {
 }
 
 // The last of the stages, without the memory that keeping thousands of earlier ones would take.
-pub fn last_diagram(given: Diagram) -> Diagram {
+pub fn last_diagram(take given: Diagram) -> Diagram {
   claim if stages(given) returns all { all[all.size - 1].diagram == result }
 
   // These hold even for a diagram whose stages are too many to keep.
   claim has_same_rings_and_links(result, given) and has_no_new_crossings(result, given)
   claim has_no_move(result.crossings)
 
+  spec first = given
   spec var step = 0
   var current = given
   loop {
-    invariant if stages(given) returns all { 0 <= step < all.size and all[step].diagram == current }
+    invariant if stages(first) returns all { 0 <= step < all.size and all[step].diagram == current }
 
     twists = find_twists(current)
     if twists.is_empty() { return current }
