@@ -1,24 +1,52 @@
 # Knots from crossing lists
 
-Draws a knot or linked rings as an SVG, from a list of the crossings, a PD code or a braid. The page
-shows smooth colored ropes, each step of removing kinks and needless pairs of crossings, and how each
-pair of rings links. It can also print the result as a PD code, or as a bare one for other programs.
+This program draws knots and linked rings, so that you don't have to draw them by hand. You describe
+one by a list of its crossings, by a PD code (the "planar diagram" notation of knot tables) or by a
+braid. You get an SVG page with smooth colored ropes, which shows each step of removing kinks and
+needless pairs of crossings, and says how each pair of rings links. The program can also print the
+result as a PD code.
+
+## Drawing your first knot
+
+Run these commands in the project's folder. They build the program as `tmp/main`, write a list for a
+trefoil with one kink in it, and draw that list.
 
     stet build
-    tmp/main examples/tangle.knot -o tmp/tangle.svg                     # every step
-    tmp/main examples/tangle.knot --show simplified -o tmp/simple.svg   # just the last picture
-    tmp/main --show given --labels < examples/borromean.knot > tmp/borromean.svg
+    echo 'title: A trefoil with a kink
+    A: g e* b d*
+    B: c a* d f*
+    C: e c* f b*
+    K: a k* k g*' > tmp/first.knot
+    tmp/main tmp/first.knot -o tmp/first.svg
 
-`--show given` doesn't simplify, and `--labels` names every crossing. The exit code is 1 for a list
-that's refused, 2 for a wrong option or a file that can't be read or saved, and 3 if no clear picture
-was found.
+Then open `tmp/first.svg` in a web browser, as with `xdg-open tmp/first.svg` on Linux or
+`open tmp/first.svg` on a Mac. The page has two pictures. The first has four crossings, with the kink
+shaded, and the second is the plain trefoil. There are more lists to try in `examples/`.
 
-`-o` won't save over the list. If the list is an ordinary file that's named as the argument, just that
-file is refused, under any name or link. If it comes on standard input or through a pipe, any file with
-the same text is refused. Both have exit code 2. A pipe that changes the text on the way, as `grep`
-might, hides which file it came from, and that file isn't protected.
+## Options and exit codes
 
-An SVG's text can be pasted into a web page, beside any others from this program.
+The program reads the file that you name, or else standard input.
+
+| Option | What it does |
+|-|-|
+| `-o FILE` or `--out FILE` | It saves the result in that file, and doesn't print it. |
+| `--show steps` | It draws every step of simplifying. This is the default. |
+| `--show given` | It draws the list as it's given, and doesn't simplify. |
+| `--show simplified` | It draws just the last picture. |
+| `--labels` | It names every crossing, and not only those that are about to be removed. |
+| `--pd` or `--bare` | It prints a [PD code](#printing-a-pd-code) in place of the page. |
+
+The exit code is 1 for a list that's refused, 2 for a wrong option or a file that can't be read or
+saved, and 3 if no clear picture was found.
+
+`-o` won't save over the list, but it **replaces any other existing file** without asking. If the list
+is an ordinary file that's named as the argument, just that file is refused, under any name or link. If
+it comes on standard input or through a pipe, any file with the same text is refused. Both refusals have
+exit code 2. A pipe that changes the text on the way, as `grep` might, hides which file it came from, so
+that file isn't protected.
+
+You can paste an SVG's text into a web page, beside any others from this program. A rope's id has a
+63-bit hash of its shape, so two different ropes could share one only by a very remote chance.
 
 ## Writing a list
 
@@ -113,127 +141,102 @@ So as well as the lists that `--pd` refuses, `--bare` refuses those for which `-
 with exit code 1. That includes a knot that simplifies to a plain ring. If the ring only came free in
 simplifying, `--bare --show given` still prints the given diagram.
 
-## What's proved, checked and tested
-
-### Proved
-
-**The diagram is the one in the list.** It has one crossing for each crossing's line, with the same
-name, the same four strands in the same counterclockwise order, and the starred rope on top. Its rings
-are the ones that those strands make, with the plain rings last. The strands are accepted just when
-each has two ends, and no plain ring's name is in use.
-
-The proof begins at the words of a crossing's line, which are read as written if the line is accepted.
-Splitting the text into lines, comments, names and a title is only tested, and so are Unicode's spaces,
-the error messages, the order of the rings and the way that each runs.
-
-**A code keeps its directions.** Its diagram has its crossings and strands in the same way, and at each
-crossing the first strand runs in underneath. It's refused for its directions only if no choice of
-them suits all of its underpasses. Its rings, loops included, are then put in order of
-their lowest strands, ahead of any that have no numbers, and that changes no crossing.
-
-This proof begins at the numbers that were read. Reading them from the text is only tested, and so are
-the direction of a ring that never goes under, and turning a braid into a code.
-
-**A printed code's numbers match the diagram's strands.** Two ends get the same number just when a
-strand joins them, and no loop gets a strand's number.
-
-**`--bare` refuses a diagram that has a ring with no crossings,** and the ring that it blames really has
-none. What it does print is one line of only digits, commas and square brackets.
-
-For both `--pd` and `--bare`, writing the numbers out is only tested: that every crossing is there, with
-its four numbers in the right order, and that the code reads back as the same diagram, not mirrored.
-So are the order in which strands are numbered, `--pd`'s loops, and that the two options give the same
-crossings.
-
-**A list that can't lie flat is refused, and one that can isn't refused as not flat.** The diagram is
-split into its connected parts, and every region of each part is traced once. It's accepted just when
-crossings − strands + regions = 2 in every part. Only an accepted diagram goes on to be drawn or
-printed, and nothing is saved until the page or the code is finished. `--pd` and `--bare` never draw.
-
-That this count decides flatness is Euler's theorem, which is taken on trust. A list that's flat can
-still get no picture, with exit code 3.
-
-**A linking number** is (right-handed − left-handed) / 2, counting the crossings between the two
-rings. That the report prints it beside the right pair of rings is only tested.
-
-**Simplifying for the page removes kinks and needless pairs, and nothing else.** A kink is where a rope
-crosses itself with no other crossing in between. A needless pair is where one stretch of rope goes
-over another and back, and neither crosses anything in between. Each step removes all that it can
-without using a crossing twice, and the last diagram has none left. Every step has the rings and the
-linking numbers of the first, and no crossing that's new or changed.
-
-That these two moves keep a knot the same is Reidemeister's theorem, which is taken on trust. That
-each step still lies flat, and that the page shows these steps, is only tested.
-
-**Simplifying for `--show simplified`, `--pd` and `--bare` ends at the last of those steps,** so all of
-that holds for them too. The list of every step is only made for a page that shows every step. That
-`--show` picks the right diagram, given or simplified, is only tested, and so is the memory it takes.
-
-None of the proofs says that the program finishes, or that it never panics.
-
-### Checked on every run
-
-Before a picture is written, its ropes are read back from their points alone. They must show exactly
-the diagram's crossings, in order along each ring, with the right rope on top and not mirrored, with a
-clear gap at each underpass and no touching. The places of the ring numbers and arrows must be clear
-of the gaps and of each other. It's proved that no picture skips this check. The check itself is only
-tested, with wrong pictures that it has to reject. It doesn't see the SVG, or the labels and shading,
-which are added afterward.
-
-### Only tested
-
-These tests read the finished SVG, for the examples and for lists that are read from random polygons.
-- A picture is found, and it reads back as the list's own text. One is also found for lopsided lists,
-  such as a nest of loops at the end of a twisted tail.
-- Each picture has room on the page, apart from its caption and its neighbors. There's paper between
-  the ropes at the width that they're stroked, and no label, arrow or ring number hides a gap. No
-  label lies on an arrow or a ring number. The width of a text is a guess, since the viewer chooses
-  the font.
-- The report's linking numbers are those of the ropes that bear its numbers, going by their arrows.
-  The ropes pass their labels in the list's order.
-- Each step shades and names just the crossings that the next one lacks.
-- A page looks the same below another in one web page as it does alone. A rope's id has a 63-bit hash
-  of its shape, so two different ropes could share one only by a very remote chance.
-
-These compare the program with a plain model, for every code of up to three crossings, every braid of
-up to four crossings in four places, and larger random ones.
-- A code or a braid has the right crossings, ring numbers and directions.
-- For the braids and the random lists, each step's code is printed as described above. It reads back as
-  the same diagram, and printing it again changes nothing. The same goes for its bare code, which is
-  refused just when the code has a loop.
-- On a few pages, the arrows, the crossings' signs and the report follow the code or the braid at every
-  step.
-
-A script gives the built program a list by name, by link, on standard input and through pipes. It checks
-that the list's file is never saved over, and that a copy is refused only as described above.
-
-These test the two theorems as they're used here.
-- Of all the connected lists of up to three crossings, as many are accepted as Tutte's formula says
-  are flat.
-- Simplifying keeps the Jones polynomial.
-
 ## Speed
 
-A knot from the tables takes about a tenth of a second, and one picture of 2,280 crossings half a
+A knot from the tables takes about a tenth of a second, and one picture of 2,280 crossings takes half a
 minute. Loops nested inside loops cost most: a spiral of 60 kinks has 31 pictures, and takes 40
 seconds on four cores. The limit is a nest about 50 deep. Past that the ropes become hairlines on a
 huge page, and there may be no picture.
 
+**Simplifying can take time by the square of the list's length,** so a list that's twice as long can
+take four times as long. Undoing a braid of 40,000 crossings, two pairs at a step, takes half a
+minute. `--show given` skips that work.
+
 `--pd` reads and prints the largest code, of half a million crossings, in about a second and 500 MB if
-it's in one piece and has nothing to remove. Undoing a braid of 40,000 crossings, two pairs at a step,
-takes half a minute. Like `--pd`, `--show simplified` keeps no earlier steps, so its memory grows only
-with the list and the one picture: 12 MB for a braid of 8,000 crossings that comes undone.
+it's in one piece and has nothing to remove. Like `--pd`, `--show simplified` keeps no earlier steps, so
+its memory grows only with the list and the one picture. It takes 12 MB for a braid of 8,000 crossings
+that comes undone.
+
+## What's proved, and what's only tested
+
+### Proved
+
+`stet prove` proves these for every list. A *diagram* is the program's record of the rings and their
+crossings, before anything is drawn.
+
+- **The diagram has the crossings that were read,** with their names, their strands in counterclockwise
+  order and the starred rope on top. Its rings are the ones that the strands make, with plain rings
+  last. The strands are accepted just when each has two ends, and no plain ring's name is in use.
+- **A code keeps its directions,** and is refused for them only if no choice suits all its underpasses.
+  Its rings are put in order of their lowest strands, and that changes no crossing.
+- **A list is refused as not flat just when it can't lie flat,** going by its count of regions. Only a
+  flat one is drawn or printed, and nothing is saved until the page or the code is finished.
+- **Simplifying removes kinks and needless pairs, and nothing else,** until none is left. A kink is
+  where a rope crosses itself, and a needless pair is where one rope goes over another and back, with no
+  other crossing in between. Each step removes all that it can without using a crossing twice, and
+  none adds or changes one.
+- **Simplifying keeps the rings and their linking numbers.** A linking number is
+  (right-handed − left-handed) / 2, counting the crossings between the two rings.
+- **Simplifying ends at the same diagram whether or not its steps are kept.** They're only kept for a
+  page that shows them all, and `--pd` and `--bare` never draw.
+- **The numbers chosen for a printed code match its strands.** Two ends get the same number just when a
+  strand joins them, and no loop gets a strand's number.
+- **`--bare` never loses a ring,** and a ring that it blames really has no crossings. It prints one line
+  of only digits, commas and square brackets.
+
+Two theorems are taken on trust. Euler's says that a connected diagram lies flat just when crossings −
+strands + regions = 2, and Reidemeister's says that the two moves keep a knot the same. No proof says
+that the program finishes, that it never panics, or that it finds a picture for every flat list.
+
+### Checked on every run
+
+Before a picture is written, its ropes are read back from their points. They must show exactly the
+diagram's crossings, in order, with the right rope on top and not mirrored. The underpasses must have
+clear gaps, the ropes mustn't touch, and the ring numbers and arrows must have room. It's proved that no
+picture skips this check. The check doesn't see the labels, the shading or the SVG's text.
+
+### Only tested
+
+`stet test --scripts` tests the rest, on examples and on random lists.
+
+- **Reading the text is only tested,** apart from the four words of a crossing's line. That covers
+  comments, names, titles, spaces, a code's numbers, turning a braid into a code, and the messages. It
+  also covers the order and directions of rings in crossing lines, and the direction of a code's ring
+  that never goes under. Codes and braids are compared with a plain model.
+- **The finished page is only tested,** by reading its SVG back. A picture is found, and it matches the
+  list. Its ropes, gaps and labels are clear, going by a guess at the font's width. Its arrows, shading
+  and report are right, and it looks the same beside another page. The check above is tested with wrong
+  pictures.
+- **Writing a code out is only tested,** against the same model. The code has every crossing and loop in
+  the order described, reads back as the same diagram, and has the same crossings with `--bare`.
+- **The options are only tested.** That covers which diagram `--show` picks, the memory that it takes,
+  and that `-o` doesn't save over the list.
+- **The use of the two theorems is only tested.** As many small lists are accepted as Tutte's formula
+  says are flat, and each step of simplifying stays flat and keeps the Jones polynomial.
 
 ## The code
 
-| In src/ | Job |
+| Files in src/ | What they do |
 |-|-|
-| listing, pd_reader, braid | Read the lines, in any notation |
-| pairing, routes, directions, tracing, numbering, diagram | Pair the ends, follow the strands into rings, and number those |
-| grouping, cycles, shadow | Find the connected parts, trace their regions, and refuse what isn't flat |
-| moves, simplify | Say what a kink and a needless pair are, and remove them |
-| poses, layout, mesh, ropes | Choose the outside, relax a mesh, and let the ropes settle |
-| picture, curve, inspection | Smooth the ropes, cut the gaps and check the result |
-| sheet, artwork, labels, linking, typesetting | Write the page |
-| pd_writer | Write a PD code, as a list or bare |
-| proofs/ | Lemmas for shadow and simplify |
+| main, showing, overwriting | They run the command, choose the diagrams for `--show`, and keep `-o` off the list. |
+| lines, listing, pd_reader, braid | They split the text into lines, and read those in each notation. |
+| mistakes, pd, brackets | They hold what the readers share: the refusals, a code's parts and limits, and the brackets. |
+| pairing, routes, directions, tracing, numbering, diagram | They pair each strand's two mentions, follow the strands into rings, and number those. |
+| grouping, cycles, shadow | They find the connected parts, trace their regions, and refuse what isn't flat. |
+| moves, simplify | They say what a kink and a needless pair are, and remove them. |
+| poses, layout, mesh, ropes | They choose the outside, relax a mesh, and let the ropes settle. |
+| picture, curve, inspection | They smooth the ropes, cut the gaps and check the result. |
+| geometry, packing | They do the plane geometry, and put boxes in rows. |
+| sheet, artwork, labels, linking, typesetting | They write the page. |
+| pd_writer | It writes a PD code, as a list or bare. |
+| proofs/ | It has the lemmas for shadow and simplify. |
+
+A module's tests are in the `.tests` file of the same name, and the scripts in `test/` run the built
+program. These other files hold shared helpers, and tests that span several modules.
+
+| Tests in src/ | What they do |
+|-|-|
+| samples | It has the named lists, and makes random ones. |
+| model, notations | They read and print codes and braids in a slow, plain way, and compare the program with that. |
+| svg_parser, crossing_finder, list_comparer | They turn an SVG into marks, find the crossings in those, and compare them with a list. They share no code with the program. |
+| page, steps | They check finished pages, and the steps on them. |
