@@ -1,8 +1,8 @@
 // Finds the two mentions of each strand.
 //
 // A mention is a strand's end as the list gives it. Those of crossing number c are 4c to 4c + 3,
-// starting wherever its line does. That isn't how shadow.stet numbers ends, which is from the
-// underpass. So only its numbers are called ends, and no mention goes further than tracing.stet.
+// starting wherever its line does. An `end`, in shadow.stet and after it, is counted from the
+// underpass, so the two mustn't be mixed. No mention goes further than tracing.stet.
 import ./listing { Listing }
 import ./mistakes { BadLine }
 

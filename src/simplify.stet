@@ -56,7 +56,7 @@ pub fn stages(given: Diagram) -> List<Stage> {
 pub fn last_diagram(take given: Diagram) -> Diagram {
   claim if stages(given) returns all { all[all.size - 1].diagram == result }
 
-  // These hold even for a diagram whose stages are too many to keep.
+  // That says nothing if `stages` can't finish, as when it runs out of memory. These still hold.
   claim has_same_rings_and_links(result, given) and has_no_new_crossings(result, given)
   claim has_no_move(result.crossings)
 
